@@ -1,0 +1,42 @@
+// Points, and the maps that shrink, turn and move them.
+
+// A point with y downward, so a positive angle is clockwise. It's also the complex number x + iy,
+// and multiplying by one scales and turns in a single step.
+pub data Point { x: F64 = 0.0, y: F64 = 0.0 }
+pub Point is vector
+
+pub fn Point.new(x: F64, y: F64) -> Point { Point { x, y } }
+
+pub fn Point.polar(length: F64, angle: F64) -> Point { Point(angle.cos(), angle.sin()) * length }
+
+pub fn Point.length(self) -> F64 { (@x * @x + @y * @y).sqrt() }
+pub fn Point.angle(self) -> F64 { @y.atan2(@x) }
+
+pub fn Point.times(self, other: Point) -> Point {
+  Point(@x * other.x - @y * other.y, @x * other.y + @y * other.x)
+}
+
+pub fn Point.over(self, other: Point) -> Point {
+  self * Point(other.x, -other.y) / (other.x * other.x + other.y * other.y)
+}
+
+pub fn Point.ln(self) -> Point { Point(@length().ln(), @angle()) }
+pub fn Point.exp(self) -> Point { Point.polar(@x.exp(), @y) }
+
+// A map that keeps shapes. It multiplies by `factor`, and then adds `offset`.
+pub data Similarity { factor: Point = Point { x: 1.0 }, offset: Point = Point {} }
+
+pub fn Similarity.apply(self, point: Point) -> Point { @factor * point + @offset }
+
+// The map that applies `inner` first, and then this one.
+pub fn Similarity.after(self, inner: Similarity) -> Similarity {
+  Similarity { factor: @factor * inner.factor, offset: @apply(inner.offset) }
+}
+
+pub fn Similarity.inverse(self) -> Similarity {
+  factor = Point(1.0, 0.0) / @factor
+  Similarity { factor, offset: -(factor * @offset) }
+}
+
+// The one point that a shrinking map leaves where it is.
+pub fn Similarity.fixed_point(self) -> Point { @offset / (Point(1.0, 0.0) - @factor) }
