@@ -1,0 +1,101 @@
+// The flight down a loop of frames.
+//
+// A lap shrinks and turns the starting room about one point, so the picture repeats around that
+// point without end, inward and outward. If each point is replaced by the logarithm of its offset
+// from there, a lap becomes a plain step, called the stride. Flying is sliding along the stride,
+// and twisting is leaning the plane so that a walk around the point also takes whole strides.
+import math { tau }
+import ./house { House, Place }
+import ./loops
+import ./piece { room_half_height, room_half_width }
+import ./plane { Point, Similarity }
+
+// A twist leaves this offset where it is, so the floor stays at the bottom of the picture.
+const twist_pivot = Point(0.0, 260.0)
+
+// A frame of the loop, with the map from the room where it hangs into the room that it shows.
+data Gate { shows: Int, inward: Similarity }
+
+pub type Flight {
+  pub readonly frames: List<Place>,
+  // How many times smaller the starting room is after a lap, and the degrees that it has turned.
+  pub readonly shrink: F64,
+  pub readonly turn: Int,
+  pub readonly vanishing_point: Point,
+  start: Int,
+  gates: List<Gate>,
+}
+
+// What a pixel sees: a point of a room, and the step from there to what the next pixel sees.
+pub data Sight { room: Int, point: Point, step: Point }
+
+// Returns none if no frames lead back to the starting room.
+pub fn Flight.through(house: House) -> Flight? {
+  claim if result is some(flight) { loops.leads_back(house, house.start, flight.frames) }
+  claim if result is none {
+    every frames: List<Place> { not loops.leads_back(house, house.start, frames) }
+  }
+
+  frames = try loops.find_loop(house)
+  var lap = Similarity {}, turn = 0, gates = List<Gate>()
+  for place in frames {
+    frame = house.rooms[place.room].pieces[place.piece]
+    shows = frame.shows else panic("a loop has no empty frame")
+    lap = lap.after(frame.placement())
+    turn += frame.pose.turn
+    gates.push(Gate { shows, inward: frame.placement().inverse() })
+  }
+
+  shrink = 1.0 / lap.factor.length()
+  Flight { frames, shrink, turn, vanishing_point: lap.fixed_point(), start: house.start, gates }
+}
+
+// How far through its lap the camera is. Time is counted in whole ticks, which are the frames of
+// the animation, so no rounding can build up between one lap and the next.
+pub fn phase_at(tick: Int, ticks_per_lap: Int) -> F64 {
+  require ticks_per_lap > 0
+
+  F64(tick.floor_mod(ticks_per_lap)) / F64(ticks_per_lap)
+}
+
+fn Flight.stride(self) -> Point { Point(-@shrink.ln(), F64(@turn).to_radians()) }
+
+// What logarithms are multiplied by. The spiral has no seam if `twist` is a whole number.
+pub fn Flight.lean(self, twist: F64) -> Point {
+  // Whole turns make no difference to the picture, and leaving them out bends it least.
+  shortest_stride = @stride().exp().ln()
+  Point(1.0, 0.0) + shortest_stride * twist / Point(0.0, tau)
+}
+
+// What's seen at a point of the screen, which is measured as the starting room is at phase 0. The
+// room is the deepest one on the loop that holds everything within `radius` pixels of the point.
+pub fn Flight.sight(self, point: Point, pixel: F64, radius: F64, phase: F64, lean: Point) -> Sight {
+  var offset = point - @vanishing_point
+
+  // The vanishing point itself has no logarithm.
+  if offset.length() < pixel / 100.0 { offset = Point(pixel / 100.0, 0.0) }
+  logarithm = lean * (offset / twist_pivot).ln() + twist_pivot.ln() + @stride() * phase
+  stretch = lean * pixel / offset
+
+  // Every lap looks the same, so choose one at which the starting room holds all those pixels.
+  excess = logarithm.x + ((1.0 + stretch.length() * radius) / clearance(@vanishing_point)).ln()
+  seen = (logarithm + @stride() * (excess / @shrink.ln()).ceil()).exp()
+  @deepest(Sight { room: @start, point: @vanishing_point + seen, step: seen * stretch }, radius)
+}
+
+fn Flight.deepest(self, outer: Sight, radius: F64) -> Sight {
+  var sight = outer
+  loop {
+    for gate in @gates {
+      point = gate.inward.apply(sight.point)
+      step = gate.inward.factor * sight.step
+      if not (clearance(point) > step.length() * radius) { return sight }
+      sight = Sight { room: gate.shows, point, step }
+    }
+  }
+}
+
+// How far a point is from the nearest edge of its room. It's negative outside.
+fn clearance(point: Point) -> F64 {
+  min(F64(room_half_width) - point.x.abs(), F64(room_half_height) - point.y.abs())
+}
