@@ -1,0 +1,45 @@
+import ./art/color { hex }
+import ./art/figure { box }
+import ./plane { Similarity }
+
+const red = hex(0xff0000)
+const blue = hex(0x0000ff)
+const green = hex(0x00ff00)
+
+// It's red on the left and blue on the right, and shows itself at half size. From afar it's green.
+fn nested_room(is_mirror: Bool = false) -> Drawing {
+  var room = Drawing(), picture = Drawing()
+  room.fill(box(-999, -999, 0, 999), red)
+  room.fill(box(0, -999, 999, 999), blue)
+  picture.open(box(-400, -300, 400, 300), Opening { room: 0, is_mirror }, green)
+  room.add(picture, Similarity { factor: Point(0.5, 0) })
+  room
+}
+
+fn color_across(room: Drawing, x: F64, pixel: F64) -> Color {
+  color_seen([Interior(room, green)], Ray { room: 0, point: Point(x, 0), pixel })
+}
+
+test "a room forty frames deep is drawn if the pixel is small enough to see it" {
+  depth = 0.5.powi(40)
+  expect color_across(nested_room(), -300.0 * depth, depth) == red
+  expect color_across(nested_room(), 300.0 * depth, depth) == blue
+  expect color_across(nested_room(), 300.0 * depth, 1.0).green > 254.0
+}
+
+test "nesting stops at the first room that's smaller than a pixel" {
+  var ink = Ink {}
+  rooms = [Interior(nested_room(), green)]
+  expect follow(rooms, Ray { room: 0, point: Point {}, pixel: 1.0 }, edit ink).pixel == 1024.0
+}
+
+test "each mirror swaps left and right" {
+  room = nested_room(is_mirror: true)
+  expect [300.0, 150.0, 75.0].map(x => color_across(room, x, 1.0)) == [blue, red, blue]
+}
+
+test "what's in front of a frame tints what's in it" {
+  var room = nested_room()
+  room.fill(box(100, -50, 180, 50), red, opacity: 0.2)
+  expect color_across(room, 150.0, 1.0) == hex(0x3300cc)
+}
