@@ -50,6 +50,9 @@ pub fn Flight.through(house: House) -> Flight? {
   Flight { frames, shrink, turn, vanishing_point: lap.fixed_point(), start: house.start, gates }
 }
 
+// The position in this room of the frame that the flight goes through.
+pub fn Flight.way_in(self, room: Int) -> Int? { @frames.first_where(it => it.room == room)?.piece }
+
 // How far through its lap the camera is. Time is counted in whole ticks, which are the frames of
 // the animation, so no rounding can build up between one lap and the next.
 pub fn phase_at(tick: Int, ticks_per_lap: Int) -> F64 {

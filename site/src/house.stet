@@ -22,6 +22,12 @@ pub fn Room.title(self) -> Str {
   if @name.is_blank() { @theme.room_name } else { @name.trim() }
 }
 
+// The order in which to paint the pieces. The frame that the zoom goes through comes last, so that
+// nothing can block the camera's way.
+pub fn Room.back_to_front(self, way_in: Int?) -> List<Int> {
+  List.filled_by(@pieces.size, position => position).sorted_by(position => way_in == position)
+}
+
 // Names a piece by the position of its room in the house, and its own position in that room.
 pub data Place { room: Int, piece: Int }
 

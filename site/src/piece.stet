@@ -6,6 +6,9 @@ import ./plane { Point, Similarity }
 pub const room_half_width = 400
 pub const room_half_height = 300
 
+// The wall meets the floor this far down.
+pub const floor_line = 200
+
 // A size is a percentage of the piece's drawing. A frame's drawing holds a whole room, so its size
 // is also how large that room appears.
 pub const smallest_size = 10

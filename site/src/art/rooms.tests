@@ -1,0 +1,16 @@
+import ../house { Theme }
+import ../piece { Pose }
+import ../plane { Point }
+import ../samples { frame_of }
+
+test "a bare room has no gaps" (theme: Theme, x: u16, y: u16) {
+  point = Point(F64(x % 801) - 400.0, F64(y % 601) - 300.0)
+  expect backdrop(theme).shapes.any(shape => shape.coverage(point, 1.0) == 1.0)
+}
+
+test "nothing is painted over the way in" {
+  pieces = [frame_of(3), Piece(:mirror, Pose { size: 60 }), frame_of(2)]
+  art = draw_room(Room { name: "", theme: :rose, pieces }, 1, 0)
+  expect art.shapes.filter_map(shape => shape.opening?.room) == [1, 2, 3]
+  expect art.shapes[art.shapes.size - 1].opening is not none
+}
