@@ -60,7 +60,7 @@ pub fn color_seen(rooms: [Interior], start: Ray) -> Color {
 spec fn meets_no_opening(room: Interior, ray: Ray) -> Bool {
   every position in room.near(ray) {
     room.shapes[position].opening is none
-      or not (room.shapes[position].figure.distance(ray.point) < 0.0)
+      or room.shapes[position].coverage(ray.point, ray.pixel) == 0.0
   }
 }
 
@@ -80,20 +80,35 @@ fn follow(rooms: [Interior], start: Ray, edit ink: Ink) -> Ray {
 fn Interior.cross(self, ray: Ray, edit ink: Ink) -> Ray? {
   claim if result is none { ink.is_opaque() or meets_no_opening(self, ray) }
 
-  for position in @near(ray) {
+  near = @near(ray)
+  for index, position in near {
     shape = @shapes[position]
+    coverage = shape.coverage(ray.point, ray.pixel)
+    if coverage == 0.0 { continue }
     if shape.opening is some(opening) {
-      distance = shape.figure.distance(ray.point)
-      if distance < 0.0 {
-        ink.add(shape.color_at(ray.point), max(0.0, 1.0 + distance / ray.pixel))
-        return ray.through(opening)
-      }
-    } else {
-      coverage = shape.coverage(ray.point, ray.pixel)
-      if coverage > 0.0 { ink.add(shape.color_at(ray.point), coverage) }
-      if ink.is_opaque() { return none }
+      if coverage < 1.0 { ink.add(@flat_color(near[index + 1..], ray), 1.0 - coverage) }
+      return ray.through(opening)
     }
+
+    ink.add(shape.color_at(ray.point), coverage)
+    if ink.is_opaque() { return none }
   }
 
   none
+}
+
+// A pixel on the edge of an opening also sees a little of the frame around it.
+fn Interior.flat_color(self, positions: [Int], ray: Ray) -> Color {
+  var ink = Ink {}
+  for position in positions {
+    shape = @shapes[position]
+    if shape.opening is none {
+      ink.add(shape.color_at(ray.point), shape.coverage(ray.point, ray.pixel))
+    }
+
+    if ink.is_opaque() { break }
+  }
+
+  ink.add(@tone, 1.0)
+  ink.color
 }

@@ -11,7 +11,7 @@ fn nested_room(is_mirror: Bool = false) -> Drawing {
   var room = Drawing(), picture = Drawing()
   room.fill(box(-999, -999, 0, 999), red)
   room.fill(box(0, -999, 999, 999), blue)
-  picture.open(box(-400, -300, 400, 300), Opening { room: 0, is_mirror }, green)
+  picture.open(box(-400, -300, 400, 300), Opening { room: 0, is_mirror })
   room.add(picture, Similarity { factor: Point(0.5, 0) })
   room
 }
@@ -24,13 +24,20 @@ test "a room forty frames deep is drawn if the pixel is small enough to see it" 
   depth = 0.5.powi(40)
   expect color_across(nested_room(), -300.0 * depth, depth) == red
   expect color_across(nested_room(), 300.0 * depth, depth) == blue
-  expect color_across(nested_room(), 300.0 * depth, 1.0).green > 254.0
 }
 
 test "nesting stops at the first room that's smaller than a pixel" {
   var ink = Ink {}
   rooms = [Interior(nested_room(), green)]
   expect follow(rooms, Ray { room: 0, point: Point {}, pixel: 1.0 }, edit ink).pixel == 1024.0
+}
+
+test "a room that's smaller than a pixel is just its tone" {
+  expect color_across(nested_room(), 300.0, 1001.0) == green
+}
+
+test "a pixel on a picture's edge is half inside and half outside" {
+  expect color_across(nested_room(is_mirror: true), 200.0, 1.0) == red.toward(blue, 0.5)
 }
 
 test "each mirror swaps left and right" {

@@ -38,9 +38,9 @@ pub fn Drawing.fill(
   @shapes.push(Shape { figure, color, bottom_color: to, opacity, blur, trim })
 }
 
-// Cuts a hole through which a room is seen. Its outermost pixel blends into `rim`.
-pub fn Drawing.open(edit self, figure: Figure, opening: Opening, rim: Color) {
-  @shapes.push(Shape { figure, color: rim, opening })
+// Cuts a hole through which a room is seen.
+pub fn Drawing.open(edit self, figure: Figure, opening: Opening) {
+  @shapes.push(Shape { figure, color: Color {}, opening })
 }
 
 pub fn Drawing.add(edit self, other: Drawing, placement: Similarity) {

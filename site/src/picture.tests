@@ -1,0 +1,119 @@
+import ./art/drawing { Drawing }
+import ./piece { Piece, Pose }
+import ./samples { frame_of, house_of, linked }
+
+fn busy_house() -> House {
+  house_of([
+    [
+      frame_of(1, Pose { x: 60, y: -40, size: 45, turn: 8 }),
+      Piece(:mirror, Pose { x: -200, y: -60, size: 35 }),
+    ],
+    [frame_of(1, Pose { x: 200, size: 30 }), frame_of(0, Pose { x: -150, size: 40, turn: -20 })],
+  ])
+}
+
+fn zoom_at(tick: Int, twist: F64) -> Shot {
+  Shot { subject: :zoom(Instant { tick, ticks_per_lap: 100, twist }), width: 120, height: 90 }
+}
+
+// How many levels two pictures differ by, on average.
+fn difference(a: [u8], b: [u8]) -> F64 {
+  F64(List.filled_by(a.size, i => (Int(a[i]) - Int(b[i])).abs()).sum()) / F64(a.size)
+}
+
+// Leaves out the edges, where a frame is just going out of sight as a lap ends.
+fn middle_at(tick: Int, twist: F64) -> List<u8> {
+  var middle = List<u8>()
+  for row in paint(busy_house(), zoom_at(tick, twist), 5, 85).chunks(4 * 120) {
+    middle.extend(row[4 * 5..4 * 115])
+  }
+
+  middle
+}
+
+test "the step from the last frame to the first is like any other" {
+  twist = each(0.0, 1.0, -2.0)
+  [before, last, first] =
+    [98, 99, 0].map(tick => middle_at(tick, twist)) else panic("there are three")
+  expect 0.9 < difference(last, first) / difference(before, last) < 1.1
+}
+
+test "a camera that really flies the whole lap sees the first frame" {
+  house = busy_house()
+  flight = Flight.through(house) else panic("it has a loop")
+  twist = each(0.0, 1.0, -2.0)
+  camera = Camera {
+    ..Camera(house, zoom_at(0, twist)),
+    course: :flying(flight, 1.0, flight.lean(twist)),
+  }
+
+  expect difference(expose(house, camera, 0, 90), paint(house, zoom_at(0, twist), 0, 90)) < 0.001
+}
+
+test "the zoom's first frame is the starting room" {
+  room = paint(busy_house(), Shot { subject: :room(0), width: 120, height: 90 }, 0, 90)
+  expect difference(room, paint(busy_house(), zoom_at(0, 0.0), 0, 90)) < 0.001
+  expect difference(room, paint(busy_house(), zoom_at(30, 0.0), 0, 90)) > 10.0
+}
+
+test "with no way back, the camera stays in the starting room" {
+  house = linked([[1], [1]])
+  room = paint(house, Shot { subject: :room(0), width: 120, height: 90 }, 0, 90)
+  expect paint(house, zoom_at(30, 1.0), 0, 90) == room
+}
+
+test "bands of rows join into the whole picture" {
+  shot = zoom_at(17, 1.0)
+  bands = paint(busy_house(), shot, 0, 31) + paint(busy_house(), shot, 31, 90)
+  expect bands == paint(busy_house(), shot, 0, 90)
+}
+
+test "a tall picture is cropped around the vanishing point, but stays in the room" {
+  shot = Shot { ..zoom_at(0, 0.0), width: 50, height: 150 }
+  expect Camera(house_of([[frame_of(0, Pose { x: 50, size: 50 })]]), shot).corner == Point(0, -300)
+  expect Camera(house_of([[frame_of(0, Pose { x: 170, size: 50 })]]), shot).corner
+    == Point(200, -300)
+}
+
+// A slow model, which tries every shape from back to front and has no grid.
+fn plain_color(house: House, drawings: [Drawing], room: Int, point: Point, pixel: F64) -> Color {
+  var color = wall_color(house.rooms[room].theme)
+  if Point(800, 600).length() < pixel { return color }
+  for shape in drawings[room].shapes {
+    coverage = shape.coverage(point, pixel)
+    if coverage == 0.0 { continue }
+    var seen = shape.color_at(point)
+    if shape.opening is some(opening) {
+      var inner = opening.inward.apply(point)
+      if opening.is_mirror { inner.x = -inner.x }
+      seen =
+        plain_color(house, drawings, opening.room, inner, pixel * opening.inward.factor.length())
+    }
+
+    color = color.toward(seen, coverage)
+  }
+
+  color
+}
+
+test "the picture matches a slow model that twists each pixel by itself" {
+  house = busy_house()
+  drawings = [draw_room(house.rooms[0], 0, 0), draw_room(house.rooms[1], 1, 1)]
+  shot = Shot { ..zoom_at(40, each(0.0, 1.0, -3.0)), width: 640, height: 480 }
+  camera = Camera(house, shot)
+  y = each(30, 195, 400)
+  var expected = List<u8>()
+  for x in 0..640 {
+    sight = camera.sight(x, y, 1)
+    color = plain_color(house, drawings, sight.room, sight.point, sight.step.length())
+    expected.extend([level(color.red), level(color.green), level(color.blue), 255])
+  }
+
+  // A straight run moves an edge by a small part of a pixel.
+  expect difference(paint(house, shot, y, y + 1), expected) < 0.2
+}
+
+test "a room full of the largest frames is painted, though it holds more rooms than could be listed" {
+  house = house_of([List.filled_by(24, i => frame_of(0, Pose { x: 3 * i - 36, size: 80 }))])
+  expect paint(house, zoom_at(5, 1.0), 0, 90).size == 4 * 120 * 90
+}
