@@ -1,6 +1,5 @@
-// Paints pictures of a house. The page runs this as Wasm, with some of the rows in each worker.
+// Paints pictures of a house. Any rows can be painted by themselves, so workers can share the job.
 import ./art/backdrop { wall_color }
-import ./art/color { Color }
 import ./art/rooms { draw_room }
 import ./flight { Flight, Sight, phase_at }
 import ./house { House }
@@ -19,7 +18,7 @@ pub type Subject = room(Int) | zoom(Instant)
 pub data Shot { subject: Subject, width: Int, height: Int }
 
 // Returns four bytes for each pixel of these rows: red, green, blue and alpha.
-export fn paint(house: House, shot: Shot, top: Int, bottom: Int) -> List<u8> {
+pub fn paint(house: House, shot: Shot, top: Int, bottom: Int) -> List<u8> {
   expose(house, Camera(house, shot), top, bottom)
 }
 

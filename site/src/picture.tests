@@ -1,3 +1,4 @@
+import ./art/color { Color }
 import ./art/drawing { Drawing }
 import ./piece { Piece, Pose }
 import ./samples { frame_of, house_of, linked }

@@ -1,0 +1,88 @@
+// Paints pictures in workers, and shows them on canvases.
+import browser
+import json
+import worker
+import ../darkroom
+import ../house { House }
+import ../picture { Shot, Subject }
+
+// A band is worth a worker of its own only if it has about this many pixels.
+const pixels_per_band = 60_000
+
+// While a picture is moving, it gives up some sharpness if a frame takes longer than `slow`, and
+// takes it back if a frame takes less than `quick`.
+const slow = 26ms
+const quick = 15ms
+const least_sharpness = 0.4
+
+// A worker's script couldn't be loaded.
+pub data CannotPaint {}
+
+pub fn paint_rows(house: House, shot: Shot, top: Int, bottom: Int) -> List<u8> {
+  house_json = json.encode(house)
+  await worker.run(() => darkroom.paint(house_json, shot, top, bottom)) else fail CannotPaint {}
+}
+
+pub fn worker_count() -> Int { navigator.hardware_concurrency.to_int_clamped(1, 8) }
+
+// Rows of a picture, from `top` down.
+pub data Band { top: Int, pixels: ImageData }
+
+// Shares these rows among the workers.
+pub fn paint_bands(house: House, shot: Shot, top: Int, bottom: Int) -> List<Band> {
+  rows = bottom - top
+  count = (shot.width * rows / pixels_per_band).clamp(1, worker_count())
+  edges = List.filled_by(count, i => (top + rows * i / count, top + rows * (i + 1) / count))
+  await all_of(edges, ((from, to)) => {
+    bytes = await paint_rows(house, shot, from, to)
+    Band { top: from, pixels: ImageData(Uint8ClampedArray(bytes), shot.width) }
+  })
+}
+
+fn show(canvas: HTMLCanvasElement, house: House, shot: Shot) {
+  bands = await paint_bands(house, shot, 0, shot.height)
+  pen = canvas.get_context("2d") else fail CannotPaint {}
+  if canvas.width != shot.width { canvas.width = shot.width }
+  if canvas.height != shot.height { canvas.height = shot.height }
+  for band in bands { pen.put_image_data(band.pixels, 0, band.top) }
+}
+
+fn scaled(length: Int, scale: F64) -> Int { (F64(length) * scale).round().to_int_clamped(1, 4096) }
+
+fn adjusted(sharpness: F64, frame_time: Duration) -> F64 {
+  change = if frame_time > slow { -0.02 } else if frame_time < quick { 0.02 } else { 0.0 }
+  (sharpness + change).clamp(least_sharpness, 1.0)
+}
+
+// A canvas that keeps up with a house. If it falls behind, it skips to the latest picture.
+pub view Picture(house: House, subject: Subject, label: Str, is_moving: Bool = false) {
+  var size = (0, 0)
+  var has_failed = false
+  live wanted = (house, subject, is_moving, @size)
+
+  fn keep_painted(canvas: HTMLCanvasElement) {
+    ResizeObserver(_ => @size = (canvas.client_width, canvas.client_height)).observe(canvas)
+    @size = (canvas.client_width, canvas.client_height)
+    var sharpness = 1.0
+    loop {
+      painted = @wanted
+      scale = window.device_pixel_ratio * if is_moving { sharpness } else { 1.0 }
+      shot = Shot { subject, width: scaled(@size.0, scale), height: scaled(@size.1, scale) }
+      began = Clock.monotonic()
+      @has_failed = {
+        await show(canvas, house, shot)
+        false
+      } catch CannotPaint(_) {
+        true
+      }
+
+      if is_moving { sharpness = adjusted(sharpness, Clock.monotonic() - began) }
+      await until @wanted != painted
+    }
+  }
+
+  <canvas role="img" aria-label={label} on.mount={await keep_painted(element)}></canvas>
+  if @has_failed {
+    <p class="unpainted">"This couldn't be painted. Try reloading the page."</p>
+  }
+}
