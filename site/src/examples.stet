@@ -23,7 +23,7 @@ pub fn three_rooms() -> House {
     at(:bookcase, -296, 56, 44, style: 1),
     at(:clock, -296, -190, 28),
     at(:sideboard, -12, 170, 44, style: 1),
-    at(:lamp, 186, 122, 33),
+    at(:lamp, 176, 148, 26),
     at(:armchair, 294, 178, 38, style: 1),
     at(:cat, -110, 226, 27),
     at(:frame, -12, -86, 40).showing(1),
@@ -42,7 +42,7 @@ pub fn three_rooms() -> House {
     at(:rug, -10, 258, 50, style: 1),
     at(:window, 268, -88, 38, style: 2),
     at(:shelf, -302, -6, 27),
-    at(:lamp, -186, 136, 31, style: 1),
+    at(:lamp, -180, 146, 28, style: 1),
     at(:armchair, -290, 180, 36),
     at(:sideboard, 0, 176, 40, style: 1),
     at(:plant, 310, 156, 34, style: 1),

@@ -2,8 +2,11 @@
 import ../house { Room }
 import ../piece { Piece }
 import ./backdrop { backdrop }
+import ./comforts
 import ./drawing { Drawing }
 import ./frames
+import ./shelves
+import ./window { window }
 
 // `way_in` is the position of the frame that the zoom goes through, if this room has one.
 pub fn draw_room(room: Room, position: Int, way_in: Int?) -> Drawing {
@@ -21,7 +24,16 @@ pub fn draw_piece(piece: Piece, room: Int) -> Drawing {
   match piece.kind {
     :frame => frames.frame(edit art, piece.style, piece.shows)
     :mirror => frames.mirror(edit art, piece.style, room)
-    else => {}
+    :window => window(edit art, piece.style)
+    :shelf => shelves.shelf(edit art, piece.style)
+    :bookcase => shelves.bookcase(edit art, piece.style)
+    :sideboard => shelves.sideboard(edit art, piece.style)
+    :lamp => comforts.lamp(edit art, piece.style)
+    :armchair => comforts.armchair(edit art, piece.style)
+    :plant => comforts.plant(edit art, piece.style)
+    :clock => comforts.clock(edit art, piece.style)
+    :rug => comforts.rug(edit art, piece.style)
+    :cat => comforts.cat(edit art, piece.style)
   }
 
   art

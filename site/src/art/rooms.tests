@@ -1,5 +1,5 @@
 import ../house { Theme }
-import ../piece { Pose }
+import ../piece { Kind, Pose, Style }
 import ../plane { Point }
 import ../samples { frame_of }
 
@@ -13,4 +13,19 @@ test "nothing is painted over the way in" {
   art = draw_room(Room { name: "", theme: :rose, pieces }, 1, 0)
   expect art.shapes.filter_map(shape => shape.opening?.room) == [1, 2, 3]
   expect art.shapes[art.shapes.size - 1].opening is not none
+}
+
+test "each piece is drawn, and stays within the box that it's held by" {
+  kind = Kind.all[each(0..12)]
+  art = draw_piece(Piece(kind, Pose { size: 20 }, style: each(0..4)), 0)
+  expect art.shapes.size > 0
+  for i in -20..=20 {
+    along = F64(i) / 20.0
+    for (x, y) in [(along, -1.02), (along, 1.02), (-1.02, along), (1.02, along)] {
+      point = Point(x * kind.half_width, y * kind.half_height)
+
+      // Only shadows and lamplight spill over.
+      expect art.shapes.all(shape => shape.blur > 0.0 or shape.coverage(point, 1.0) == 0.0)
+    }
+  }
 }
