@@ -1,5 +1,34 @@
 @import "stet/look";
 
-/* The build works out the page's colors from this one. `stet doc PAGE-PARTS.look` has the other settings, and the classes. */
-@palette { color: #2a5bd7 }
-canvas { width: 800px; height: 600px }
+@palette { color: #e0a93e; gray: warm }
+
+:root {
+  --font-heading: "Iowan Old Style", "Palatino Linotype", Palatino, Georgia, serif;
+  --font-size: 14px;
+  --radius: 6px;
+  --brass: #ecc069;
+  --night: #141118;
+  --panel: #1e1a23;
+  --line: #38313f;
+}
+
+body { background: var(--night) }
+
+.app { display: grid; grid-template: auto minmax(0, 1fr) / minmax(0, 1fr); height: 100dvh }
+.app > header { display: flex; flex-wrap: wrap; align-items: center; gap: 6px; padding: 8px 20px; border-bottom: 1px solid var(--line) }
+.app > main { display: grid; grid-template: minmax(0, 1fr) / minmax(0, 1fr) clamp(380px, 33vw, 560px) }
+
+h1 { margin: 0 auto 0 0; font-size: 24px; font-weight: 500; letter-spacing: 0 }
+h1 em { color: var(--brass) }
+
+/* A control on one line, between its name and its reading. */
+.setting { display: flex; align-items: center; gap: 10px; min-width: 0; font-weight: 400 }
+.setting > :first-child { flex: none; width: 44px; color: var(--muted-foreground) }
+.setting > :is(input, select) { flex: 1; min-width: 0 }
+.reading { flex: none; width: 40px; text-align: end; font-variant-numeric: tabular-nums }
+input[type="range"] { accent-color: var(--brass) }
+
+@media (max-width: 860px) {
+  .app, .app > main { display: block; height: auto }
+  .app > header { padding: 8px 12px }
+}

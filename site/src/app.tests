@@ -1,8 +1,46 @@
-import test_tabs { open_tab, role, wait }
+import test_tabs { css, open_tab, role, wait }
+import ./examples { three_rooms }
+import ./visitor { open_stopped, route, zoom_shows }
 
-test "the zoom begins in the green study" with test_tabs {
+with test_tabs
+
+test "the page opens in flight, and says where it goes" {
   tab = open_tab("/")
-  wait(50ms)
-  wall = tab.color_at(role(:img, "The endless zoom"), 400.0, 45.0)
-  expect wall.a == 255 and wall.g > 2 * wall.r
+  expect tab.is_visible("Pause")
+
+  // The frames' sizes are 40%, 39% and 38%, and their turns are 0°, -7° and 12°.
+  expect route(tab)
+    == ["Study → Parlor → Attic → Study", "Each lap shrinks 16.9× and turns 5° clockwise."]
+}
+
+test "choosing a moment stops the zoom there" {
+  tab = open_tab("/")
+  tab.type("Moment", "200")
+  expect zoom_shows(tab, three_rooms(), 200) and not zoom_shows(tab, three_rooms(), 201)
+  expect tab.is_visible("Play") and tab.texts(css(".counter")) == ["201 / 540"]
+}
+
+test "a lap takes as long as it's set to, and then begins again" {
+  tab = open_stopped()
+  tab.set_frame_rate(4)
+  tab.type("Moment", "270")
+  tab.type("Lap", "2")
+  expect tab.texts(css(".counter")) == ["61 / 120"]
+  tab.click("Play")
+  wait(300ms)
+  began = tab.value("Moment").to_int() else panic("it's a number")
+  wait(1500ms)
+  expect tab.value("Moment").to_int() == began + 90 - 120
+  tab.click("Pause")
+  stopped = tab.value("Moment")
+  wait(1s)
+  expect tab.value("Moment") == stopped
+}
+
+test "the picture takes the shape that's chosen" {
+  tab = open_stopped()
+  tab.type("Picture shape", "Square")
+  expect zoom_shows(tab, three_rooms(), 0)
+  box = tab.bounding_box(role(:img, "The endless zoom"))
+  expect box.width == box.height
 }

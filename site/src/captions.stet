@@ -1,0 +1,20 @@
+// What the page says about the zoom.
+import ./flight { Flight }
+import ./house { House }
+
+pub fn route(house: House, flight: Flight) -> Text {
+  rooms = flight.frames.map(frame => frame.room) + [house.start]
+  rooms.map(room => house.rooms[room].title()).join(" → ")
+}
+
+pub fn lap(flight: Flight) -> Text {
+  times = if flight.shrink < 99.95 {
+    flight.shrink.to_fixed(1)
+  } else {
+    flight.shrink.round().to_int_clamped().with_commas()
+  }
+
+  way = if flight.turn > 0 { "clockwise" } else { "counterclockwise" }
+  turning = if flight.turn == 0 { "doesn't turn" } else { "turns {flight.turn.abs()}° {way}" }
+  "Each lap shrinks {times}× and {turning}."
+}

@@ -1,0 +1,22 @@
+// Everything that someone makes on the page: a house, and the way that it's filmed.
+import json { Json }
+import ./house { House }
+
+pub const ticks_per_second = 60
+pub const max_twist = 3
+
+// A twist is a whole number of spiral arms, since any other would leave a seam.
+pub type Twist = Int where -max_twist <= it <= max_twist
+pub type Seconds = Int where 2 <= it <= 20
+
+pub table Format | label: Str    | across: Int | down: Int {
+  classic        | "Classic 4:3" | 4           | 3
+  wide           | "Wide 16:9"   | 16          | 9
+  square         | "Square"      | 1           | 1
+  tall           | "Tall 9:16"   | 9           | 16
+}
+
+pub data Design { house: House, twist: Twist = 0, seconds: Seconds = 9, format: Format = :classic }
+pub Design is Json
+
+pub fn Design.ticks_per_lap(self) -> Int { @seconds * ticks_per_second }

@@ -1,0 +1,33 @@
+// Where the zoom has got to.
+import ./studio
+
+pub var is_playing = not Window.matches_media("(prefers-reduced-motion: reduce)")
+
+// This is a share of the lap, so the picture stays put when the lap's length is changed.
+var progress = 0.0
+
+pub live ticks_per_lap = studio.current.ticks_per_lap()
+pub live tick = (@progress * F64(@ticks_per_lap)).to_int_clamped(0, @ticks_per_lap - 1)
+pub live is_flying = @is_playing and studio.flight is not none
+
+pub fn toggle() { @is_playing = not @is_playing }
+
+// Stops at a tick. One that's past either end of the lap comes round to the other.
+pub fn stop_at(wanted: Int) {
+  @is_playing = false
+  @progress = (F64(wanted.floor_mod(@ticks_per_lap)) + 0.001) / F64(@ticks_per_lap)
+}
+
+task fly {
+  run while @is_flying
+
+  var last_frame = await Window.next_frame()
+  loop {
+    now = await Window.next_frame()
+
+    // A hidden tab gets no frames, so a long gap counts as a short one.
+    seconds = min(now - last_frame, 250.0) / 1000.0
+    last_frame = now
+    @progress = (@progress + seconds / F64(studio.current.seconds)).floor_mod(1.0)
+  }
+}

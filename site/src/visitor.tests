@@ -1,0 +1,37 @@
+// Helpers for the page tests.
+import test_tabs { BrowserTab, TestColor, css, open_blank_tab, role, wait }
+import ./house { House }
+import ./picture { Instant, Shot, Subject, paint }
+
+// Someone who asks for less motion finds the zoom stopped at its first frame.
+pub fn open_stopped() -> BrowserTab {
+  tab = open_blank_tab()
+  tab.set_reduced_motion(true)
+  tab.visit("/")
+  tab
+}
+
+pub fn route(tab: BrowserTab) -> List<Text> { tab.texts(css(".route > *")) }
+
+// Whether a canvas has the picture that the rules paint, at twenty points spread over it.
+pub fn shows(tab: BrowserTab, label: Str, house: House, subject: Subject) -> Bool {
+  wait(100ms)
+  canvas = role(:img, label)
+  [width, height] = ["width", "height"].map(name => tab.attribute(canvas, name)?.to_int() else 0)
+    else panic("there are two")
+  for row in 1..=4 {
+    y = height * row / 5
+    bytes = paint(house, Shot { subject, width, height }, y, y + 1)
+    for column in 1..=5 {
+      x = width * column / 6
+      expected = TestColor { r: bytes[4 * x], g: bytes[4 * x + 1], b: bytes[4 * x + 2], a: 255 }
+      if tab.color_at(canvas, F64(x) + 0.5, F64(y) + 0.5) != expected { return false }
+    }
+  }
+
+  true
+}
+
+pub fn zoom_shows(tab: BrowserTab, house: House, tick: Int, twist: F64 = 0.0) -> Bool {
+  shows(tab, "The endless zoom", house, :zoom(Instant { tick, ticks_per_lap: 540, twist }))
+}
