@@ -1,11 +1,11 @@
-import test_tabs { css, open_tab, role, wait }
+import test_tabs { css, role, wait }
 import ./examples { three_rooms }
-import ./visitor { open_stopped, route, zoom_shows }
+import ./visitor { open_flying, open_stopped, route, zoom_shows }
 
 with test_tabs
 
 test "the page opens in flight, and says where it goes" {
-  tab = open_tab("/")
+  tab = open_flying()
   expect tab.is_visible("Pause")
 
   // The frames' sizes are 40%, 39% and 38%, and their turns are 0°, -7° and 12°.
@@ -14,7 +14,7 @@ test "the page opens in flight, and says where it goes" {
 }
 
 test "choosing a moment stops the zoom there" {
-  tab = open_tab("/")
+  tab = open_flying()
   tab.type("Moment", "200")
   expect zoom_shows(tab, three_rooms(), 200) and not zoom_shows(tab, three_rooms(), 201)
   expect tab.is_visible("Play") and tab.texts(css(".counter")) == ["201 / 540"]
@@ -22,7 +22,6 @@ test "choosing a moment stops the zoom there" {
 
 test "a lap takes as long as it's set to, and then begins again" {
   tab = open_stopped()
-  tab.set_frame_rate(4)
   tab.type("Moment", "270")
   tab.type("Lap", "2")
   expect tab.texts(css(".counter")) == ["61 / 120"]

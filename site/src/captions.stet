@@ -18,3 +18,9 @@ pub fn lap(flight: Flight) -> Text {
   turning = if flight.turn == 0 { "doesn't turn" } else { "turns {flight.turn.abs()}° {way}" }
   "Each lap shrinks {times}× and {turning}."
 }
+
+pub fn twist(notch: Int) -> Text {
+  if notch == 0 { return "No twist" }
+  side = if notch > 0 { "right" } else { "left" }
+  "{notch.abs().with_noun("spiral", "spirals")} to the {side}"
+}

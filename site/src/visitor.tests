@@ -3,9 +3,23 @@ import test_tabs { BrowserTab, TestColor, css, open_blank_tab, role, wait }
 import ./house { House }
 import ./picture { Instant, Shot, Subject, paint }
 
+// Every frame is really painted, so the window is small and the frames are few.
+fn small_tab() -> BrowserTab {
+  tab = open_blank_tab()
+  tab.resize(880, 500)
+  tab.set_frame_rate(4)
+  tab
+}
+
+pub fn open_flying() -> BrowserTab {
+  tab = small_tab()
+  tab.visit("/")
+  tab
+}
+
 // Someone who asks for less motion finds the zoom stopped at its first frame.
 pub fn open_stopped() -> BrowserTab {
-  tab = open_blank_tab()
+  tab = small_tab()
   tab.set_reduced_motion(true)
   tab.visit("/")
   tab

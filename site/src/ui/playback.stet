@@ -1,7 +1,9 @@
 // Where the zoom has got to.
 import ./studio
 
-pub var is_playing = not Window.matches_media("(prefers-reduced-motion: reduce)")
+pub fn prefers_stillness() -> Bool { Window.matches_media("(prefers-reduced-motion: reduce)") }
+
+pub var is_playing = not prefers_stillness()
 
 // This is a share of the lap, so the picture stays put when the lap's length is changed.
 var progress = 0.0

@@ -3,12 +3,17 @@ import icons { Icon }
 import ../captions
 import ../design { Format }
 import ../picture { Instant }
+import ./dial { Dial }
 import ./painter { Picture }
 import ./playback
 import ./studio
 
 pub view Stage() {
-  live instant = Instant { tick: playback.tick, ticks_per_lap: playback.ticks_per_lap, twist: 0.0 }
+  live instant = Instant {
+    tick: playback.tick,
+    ticks_per_lap: playback.ticks_per_lap,
+    twist: dial.shown,
+  }
 
   <section class="stage" aria-label="The zoom">
     <div class="theater">
@@ -17,7 +22,7 @@ pub view Stage() {
           house={studio.house}
           subject={:zoom(@instant)}
           label="The endless zoom"
-          is_moving={playback.is_flying}
+          is_moving={playback.is_flying or dial.is_gliding}
         />
       </div>
     </div>
@@ -27,6 +32,7 @@ pub view Stage() {
         <Timeline/>
         <Filming/>
       </div>
+      <Dial/>
     </div>
   </section>
 }

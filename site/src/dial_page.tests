@@ -1,0 +1,35 @@
+import test_tabs { css, wait }
+import ./examples { three_rooms }
+import ./visitor { open_flying, open_stopped, zoom_shows }
+
+with test_tabs
+
+const dial = css("[role=slider]")
+
+test "the picture bends as the dial turns, and settles on a whole twist" {
+  tab = open_flying()
+  tab.click("Pause")
+  tab.point_at(dial, 0.0, -25.0)
+  tab.pointer_down()
+  tab.point_at(dial, 25.0, 0.0)
+  wait(2s)
+  expect not zoom_shows(tab, three_rooms(), 0) and not zoom_shows(tab, three_rooms(), 0, twist: 2.0)
+  tab.pointer_up()
+  wait(2s)
+  expect zoom_shows(tab, three_rooms(), 0, twist: 2.0)
+  expect tab.attribute(dial, "aria-valuetext") == "2 spirals to the right"
+}
+
+test "the arrow keys turn the dial as far as its stop" {
+  tab = open_stopped()
+  for _ in 0..5 { tab.press_in(dial, "left") }
+  expect zoom_shows(tab, three_rooms(), 0, twist: -3.0)
+}
+
+test "an interrupted turn leaves the twist as it was" {
+  tab = open_stopped()
+  tab.finger_down(dial, 20.0, -20.0)
+  tab.cancel_touch()
+  tab.point_at(dial, -25.0, 0.0)
+  expect tab.attribute(dial, "aria-valuetext") == "No twist" and zoom_shows(tab, three_rooms(), 0)
+}
