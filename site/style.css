@@ -16,7 +16,9 @@ body { background: var(--night) }
 
 .app { display: grid; grid-template: auto minmax(0, 1fr) / minmax(0, 1fr); height: 100dvh }
 .app > header { display: flex; flex-wrap: wrap; align-items: center; gap: 6px; padding: 8px 20px; border-bottom: 1px solid var(--line) }
-.app > main { display: grid; grid-template: minmax(0, 1fr) / minmax(0, 1fr) clamp(380px, 33vw, 560px) }
+.app > main { display: grid; grid-template: minmax(0, 1fr) / minmax(0, 1fr) 5px min(var(--workshop-width), 55vw) }
+.divider { border-left: 1px solid var(--line); background: var(--panel); cursor: col-resize }
+.divider:is(:hover, .dragging) { background: var(--brass) }
 
 h1 { margin: 0 auto 0 0; font-size: 24px; font-weight: 500; letter-spacing: 0 }
 h1 em { color: var(--brass) }
@@ -31,4 +33,5 @@ input[type="range"] { accent-color: var(--brass) }
 @media (max-width: 860px) {
   .app, .app > main { display: block; height: auto }
   .app > header { padding: 8px 12px }
+  .divider { display: none }
 }

@@ -43,3 +43,11 @@ test "the picture takes the shape that's chosen" {
   box = tab.bounding_box(role(:img, "The endless zoom"))
   expect box.width == box.height
 }
+
+test "the moment after the last is the first" {
+  tab = open_stopped()
+  tab.press("j")
+  expect tab.texts(css(".counter")) == ["540 / 540"] and zoom_shows(tab, three_rooms(), 539)
+  tab.press("l")
+  expect tab.texts(css(".counter")) == ["1 / 540"] and zoom_shows(tab, three_rooms(), 0)
+}

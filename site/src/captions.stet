@@ -1,6 +1,7 @@
-// What the page says about the zoom.
+// What the page says about the rooms and the zoom.
 import ./flight { Flight }
 import ./house { House }
+import ./piece { Piece }
 
 pub fn route(house: House, flight: Flight) -> Text {
   rooms = flight.frames.map(frame => frame.room) + [house.start]
@@ -23,4 +24,10 @@ pub fn twist(notch: Int) -> Text {
   if notch == 0 { return "No twist" }
   side = if notch > 0 { "right" } else { "left" }
   "{notch.abs().with_noun("spiral", "spirals")} to the {side}"
+}
+
+pub fn piece_name(house: House, piece: Piece) -> Text {
+  if piece.kind != :frame { return piece.kind.label }
+  room = house.rooms.get(piece.shows else return "Empty frame") else return "Frame"
+  "Frame showing {room.title()}"
 }

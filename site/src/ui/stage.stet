@@ -84,7 +84,8 @@ view Filming() {
         min="2"
         max="20"
         value={studio.current.seconds}
-        on.input={studio.change(it => it.seconds = value)}
+        on.input={studio.adjust(it => it.seconds = value)}
+        on.change={studio.settle()}
       />
       <span class="reading">"{studio.current.seconds} s"</span>
     </label>

@@ -1,0 +1,90 @@
+import test_tabs { BrowserTab, css, role }
+import ./examples { three_rooms }
+import ./house { House, Place }
+import ./piece { Pose }
+import ./visitor { open_stopped, route, shows, zoom_shows }
+
+with test_tabs
+
+const easel = css(".easel svg")
+
+// The study's frame begins at (-12, -86), with a size of 40.
+fn with_frame_at(pose: Pose) -> House {
+  var house = three_rooms()
+  house.replace_piece(Place { room: 0, piece: 8 }, house.rooms[0].pieces[8].posed(pose))
+  house
+}
+
+fn easel_shows(tab: BrowserTab, house: House) -> Bool {
+  shows(tab, "The open room", house, :room(0))
+}
+
+fn pull(tab: BrowserTab, from: (F64, F64), to: (F64, F64)) {
+  tab.point_at(easel, from.0, from.1)
+  tab.pointer_down()
+  tab.point_at(easel, (from.0 + to.0) / 2.0, (from.1 + to.1) / 2.0)
+  tab.point_at(easel, to.0, to.1)
+}
+
+test "a dragged frame moves in the room and in the zoom, and one Undo puts it back" {
+  tab = open_stopped()
+  pull(tab, (0.0, -80.0), (60.0, -40.0))
+  tab.pointer_up()
+  tab.point_at(easel, 200.0, 0.0)
+  moved = with_frame_at(Pose { x: 48, y: -46, size: 40 })
+  expect easel_shows(tab, moved) and zoom_shows(tab, moved, 0)
+  tab.click("Undo")
+  expect easel_shows(tab, three_rooms()) and tab.is_disabled("Undo")
+  tab.press("ctrl+shift+z")
+  expect easel_shows(tab, moved) and tab.is_disabled("Redo")
+}
+
+test "the handles resize and turn a frame, and the caption follows" {
+  tab = open_stopped()
+  tab.click(role(:button, "Frame showing Parlor"))
+  expect tab.is_disabled("Undo")
+  pull(tab, (176.0, 62.0), (82.0, -12.0))
+  tab.pointer_up()
+  pull(tab, (-12.0, -166.0), (68.0, -166.0))
+  tab.pointer_up()
+  expect route(tab)[1] == "Each lap shrinks 33.7× and turns 50° clockwise."
+  expect easel_shows(tab, with_frame_at(Pose { x: -12, y: -86, size: 20, turn: 45 }))
+}
+
+test "Escape or an interrupted touch takes back a drag" {
+  tab = open_stopped()
+  pull(tab, (0.0, -80.0), (60.0, -40.0))
+  tab.press("escape")
+  tab.point_at(easel, 90.0, 0.0)
+  tab.pointer_up()
+  tab.finger_down(easel, 0.0, -80.0)
+  tab.finger_move(easel, 90.0, 0.0)
+  tab.cancel_touch()
+  expect easel_shows(tab, three_rooms()) and tab.is_disabled("Undo")
+}
+
+test "removing a piece in the middle of a drag moves no other" {
+  tab = open_stopped()
+  pull(tab, (-296.0, 56.0), (-280.0, 56.0))
+  tab.press("delete")
+  tab.point_at(easel, 0.0, 0.0)
+  tab.pointer_up()
+  tab.press("delete")
+  var house = three_rooms()
+  house.remove_piece(Place { room: 0, piece: 2 })
+  expect easel_shows(tab, house) and tab.count(css(".target")) == 8
+}
+
+test "the arrow keys move a piece as far as the wall" {
+  tab = open_stopped()
+  tab.press_in(role(:button, "Frame showing Parlor"), "right")
+  for _ in 0..5 { tab.press("shift+up") }
+  expect easel_shows(tab, with_frame_at(Pose { x: -10, y: -157, size: 40 }))
+}
+
+test "pieces can be added until the room is full" {
+  tab = open_stopped()
+  for _ in 0..15 { tab.click("Add cat") }
+  expect tab.count(role(:button, "Cat")) == 16 and tab.is_disabled("Add frame")
+  expect tab.is_visible("This room is full. It holds 24 pieces.")
+}

@@ -1,0 +1,123 @@
+// The open room, in which pieces are selected, moved, resized and turned.
+import ../arranging { Grip, dragged, half_extent }
+import ../captions
+import ../house { Place }
+import ../piece { Piece, Pose, room_half_height, room_half_width }
+import ../plane { Point }
+import ./furnishing
+import ./painter { Picture }
+import ./studio
+
+data Drag { place: Place, grip: Grip, pose: Pose, from: Point, pointer: Int }
+
+// A press reaches the part that's gripped first, and then the room, which knows where it was.
+var gripped: Grip? = none
+var drag: Drag? = none
+
+fn point_of(event: PointerEvent) -> Point {
+  (Point(event.x, event.y) * 2.0 - Point(event.width, event.height)) * F64(room_half_width)
+    / event.width
+}
+
+fn press(event: PointerEvent) {
+  grip = @gripped.take() else return studio.select(none)
+  (some(place), some(piece)) = (studio.selected, studio.selected_piece) else return
+  studio.settle()
+  if event.button == 0 {
+    @drag = Drag { place, grip, pose: piece.pose, from: point_of(event), pointer: event.id }
+  }
+}
+
+fn move(event: PointerEvent) {
+  held = @drag else return
+
+  // A key may have removed the piece, or undone it, in the middle of the drag.
+  if held.pointer != event.id or studio.selected != held.place { return }
+  furnishing.adjust(it => it.posed(dragged(held.pose, held.grip, held.from, point_of(event))))
+}
+
+fn drop() {
+  @drag = none
+  studio.settle()
+}
+
+fn cancel() {
+  if @drag.take() is not none { studio.abandon() }
+}
+
+fn press_key(event: KeyEvent) {
+  step = if event.shift { 20 } else { 2 }
+  match event.key {
+    "ArrowLeft" => furnishing.nudge(-step, 0)
+    "ArrowRight" => furnishing.nudge(step, 0)
+    "ArrowUp" => furnishing.nudge(0, -step)
+    "ArrowDown" => furnishing.nudge(0, step)
+    "Escape" if @drag is not none => cancel()
+    "Escape" => studio.select(none)
+    else => return
+  }
+
+  event.prevent_default()
+}
+
+pub view Easel() {
+  <div class="easel">
+    <Picture house={studio.house} subject={:room(studio.open_room)} label="The open room"/>
+    <svg
+      viewBox="{-room_half_width} {-room_half_height} {2 * room_half_width} {2 * room_half_height}"
+      role="group"
+      aria-label="Pieces"
+      tabindex="-1"
+      on.pointerdown={press(event)}
+      on.pointermove={move(event)}
+      on.pointerup={drop()}
+      on.pointercancel={cancel()}
+      on.keydown={press_key(event)}
+    >
+      for position in studio.room.back_to_front(studio.flight?.way_in(studio.open_room)) {
+        piece = studio.room.pieces.get(position) else continue
+        <Target piece={piece} position={position}/>
+      }
+      if studio.selected_piece is some(piece) { <Handles piece={piece}/> }
+    </svg>
+  </div>
+}
+
+view Target(piece: Piece, position: Int) {
+  half = half_extent(piece)
+
+  <rect
+    class="target"
+    transform="translate({piece.pose.x} {piece.pose.y}) rotate({piece.pose.turn})"
+    x={-half.x}
+    y={-half.y}
+    width={2.0 * half.x}
+    height={2.0 * half.y}
+    role="button"
+    tabindex="0"
+    aria-label={captions.piece_name(studio.house, piece)}
+    on.focus={studio.select(position)}
+    on.keydown.enter={studio.select(position)}
+    on.pointerdown={
+      studio.select(position)
+      @gripped = :move
+    }
+  />
+}
+
+view Handles(piece: Piece) {
+  half = half_extent(piece)
+
+  <g transform="translate({piece.pose.x} {piece.pose.y}) rotate({piece.pose.turn})">
+    <rect class="outline" x={-half.x} y={-half.y} width={2.0 * half.x} height={2.0 * half.y}/>
+    <circle class="handle turn" cy={-half.y - 8.0} r="13" on.pointerdown={@gripped = :turn}/>
+    <rect
+      class="handle resize"
+      x={half.x - 6.0}
+      y={half.y - 6.0}
+      width="24"
+      height="24"
+      on.pointerdown={@gripped = :resize}
+    />
+  </g>
+}

@@ -1,0 +1,55 @@
+// The top of the page, and the keyboard's shortcuts.
+import icons { Icon }
+import widgets/shortcuts { Command }
+import ./furnishing
+import ./playback
+import ./studio
+
+type Shortcut = undo | redo | remove | play | previous_frame | next_frame
+
+const commands: List<Command<Shortcut>> = [
+  Command { id: Shortcut.play, label: "Play or pause", keys: "k" },
+  Command { id: Shortcut.previous_frame, label: "One moment earlier", keys: "j" },
+  Command { id: Shortcut.next_frame, label: "One moment later", keys: "l" },
+  Command { id: Shortcut.remove, label: "Remove the piece", keys: "delete" },
+  Command { id: Shortcut.remove, label: "Remove the piece", keys: "backspace" },
+  Command { id: Shortcut.undo, label: "Undo", keys: "mod+z" },
+  Command { id: Shortcut.redo, label: "Redo", keys: "mod+shift+z" },
+]
+
+var listener = shortcuts.Listener()
+
+pub fn press_key(event: KeyEvent) {
+  match @listener.press(event, commands) else return {
+    :undo => studio.step_back()
+    :redo => studio.step_forward()
+    :remove => furnishing.remove()
+    :play => playback.toggle()
+    :previous_frame => playback.stop_at(playback.tick - 1)
+    :next_frame => playback.stop_at(playback.tick + 1)
+  }
+}
+
+pub view Toolbar() {
+  <header>
+    <h1>"The Room " <em>"Inside Itself"</em></h1>
+    <button
+      class="ghost icon"
+      aria-label="Undo"
+      data-tip="Undo"
+      disabled={not studio.can_undo}
+      on.click={studio.step_back()}
+    >
+      <Icon name={icons.undo_2}/>
+    </button>
+    <button
+      class="ghost icon"
+      aria-label="Redo"
+      data-tip="Redo"
+      disabled={not studio.can_redo}
+      on.click={studio.step_forward()}
+    >
+      <Icon name={icons.redo_2}/>
+    </button>
+  </header>
+}

@@ -1,0 +1,45 @@
+// The side of the page where rooms are furnished.
+import icons { Icon }
+import ../house { max_pieces }
+import ../piece { Kind }
+import ./easel { Easel }
+import ./furnishing
+import ./studio
+
+pub view Workshop() {
+  <section class="workshop" aria-label="The rooms">
+    <Easel/>
+    <Catalog/>
+  </section>
+}
+
+table icon_of(kind: Kind) -> icons.Drawing {
+  :frame     => icons.image
+  :mirror    => icons.mirror_round
+  :window    => icons.grid_2x2
+  :shelf     => icons.library
+  :bookcase  => icons.square_library
+  :lamp      => icons.lamp_floor
+  :armchair  => icons.armchair
+  :sideboard => icons.columns_3
+  :plant     => icons.sprout
+  :clock     => icons.clock
+  :rug       => icons.ellipse
+  :cat       => icons.cat
+}
+
+view Catalog() {
+  live is_full = studio.room.pieces.size == max_pieces
+
+  <div class="catalog" role="group" aria-label="Add a piece">
+    for kind in Kind.all {
+      <button aria-label="Add {kind.name}" disabled={@is_full} on.click={furnishing.add(kind)}>
+        <Icon name={icon_of(kind)}/>
+        {kind.label}
+      </button>
+    }
+  </div>
+  if @is_full {
+    <p class="muted">"This room is full. It holds {max_pieces} pieces."</p>
+  }
+}
