@@ -23,6 +23,15 @@ body { background: var(--night) }
 h1 { margin: 0 auto 0 0; font-size: 24px; font-weight: 500; letter-spacing: 0 }
 h1 em { color: var(--brass) }
 
+/* The panel for a piece or a room. */
+.settings { display: grid; grid-template-columns: minmax(0, 1fr); gap: 6px }
+.settings > header { display: flex; align-items: center; gap: 4px }
+.settings h2 { margin: 0 auto 0 0; min-width: 0; font-size: 18px; font-weight: 500; overflow-wrap: anywhere }
+.note { display: flex; align-items: center; justify-content: space-between; gap: 10px; margin: 0; color: var(--muted-foreground) }
+.note button { flex: none }
+.choices { display: flex; flex-wrap: wrap; gap: 4px; min-width: 0 }
+.choices [aria-pressed="true"] { border-color: var(--brass); color: var(--brass) }
+
 /* A control on one line, between its name and its reading. */
 .setting { display: flex; align-items: center; gap: 10px; min-width: 0; font-weight: 400 }
 .setting > :first-child { flex: none; width: 44px; color: var(--muted-foreground) }

@@ -1,6 +1,7 @@
 // What the page says about the rooms and the zoom.
 import ./flight { Flight }
 import ./house { House }
+import ./loops { Standing }
 import ./piece { Piece }
 
 pub fn route(house: House, flight: Flight) -> Text {
@@ -30,4 +31,15 @@ pub fn piece_name(house: House, piece: Piece) -> Text {
   if piece.kind != :frame { return piece.kind.label }
   room = house.rooms.get(piece.shows else return "Empty frame") else return "Frame"
   "Frame showing {room.title()}"
+}
+
+pub fn standing(house: House, frame: Standing) -> Text {
+  start = house.rooms[house.start].title()
+  match frame {
+    :taken => "The zoom flies through this frame."
+    :passed_over => "This frame leads back to {start} too."
+    :no_way_back => "This frame is no step on a way back to {start}."
+    :not_reached => "The zoom from {start} doesn't come through this room."
+    :empty => "This frame is empty. Choose a room for it to show."
+  }
 }

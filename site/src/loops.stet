@@ -37,6 +37,21 @@ pub fn find_loop(house: House) -> List<Place>? {
   found
 }
 
+// What the zoom makes of a frame. One that's `passed_over` would be taken if it came first.
+pub type Standing = taken | passed_over | no_way_back | not_reached | empty
+
+pub fn standing_of(house: House, frame: Place) -> Standing {
+  if house.shown_at(frame) is none { return :empty }
+  route = find_loop(house) else []
+  if route.has(frame) { return :taken }
+  if frame.room != house.start and route.all(it => it.room != frame.room) { return :not_reached }
+
+  var reordered = copy house
+  reordered.reorder(frame, 0)
+  other_route = find_loop(reordered) else []
+  if other_route.has(Place { ..frame, piece: 0 }) { :passed_over } else { :no_way_back }
+}
+
 // A depth-first search, which enters no room that has been seen.
 fn way_back(house: House, room: Int, edit seen: Set<Int>) -> List<Place>? {
   proved require 0 <= room < house.rooms.size and not seen.has(room)

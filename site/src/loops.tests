@@ -25,3 +25,10 @@ test "the loop begins in the starting room" {
   house.start_in(2)
   expect find_loop(house) == some([Place { room: 2, piece: 0 }, Place { room: 1, piece: 0 }])
 }
+
+test "each frame knows why it's taken or not" {
+  house = linked([[2, 1, 0], [1, 0], [2]])
+  places = [(0, 0), (0, 1), (0, 2), (1, 0), (2, 0)]
+  expect places.map(((room, piece)) => standing_of(house, Place { room, piece }))
+    == [:no_way_back, :taken, :passed_over, :no_way_back, :not_reached]
+}

@@ -23,7 +23,8 @@ var history = undo.History<Design>.new(max_steps: 200)
 // The design as it was before the gesture that's under way, such as a drag.
 var before_gesture: Design? = none
 
-live is_adjusted = @before_gesture is some(before) and before != @current
+pub live settled = @before_gesture else @current
+live is_adjusted = @settled != @current
 pub live can_undo = @history.can_undo() or @is_adjusted
 pub live can_redo = @history.can_redo() and not @is_adjusted
 

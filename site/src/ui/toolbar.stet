@@ -4,6 +4,7 @@ import widgets/shortcuts { Command }
 import ./furnishing
 import ./playback
 import ./studio
+import ./tool { Tool }
 
 type Shortcut = undo | redo | remove | play | previous_frame | next_frame
 
@@ -33,23 +34,17 @@ pub fn press_key(event: KeyEvent) {
 pub view Toolbar() {
   <header>
     <h1>"The Room " <em>"Inside Itself"</em></h1>
-    <button
-      class="ghost icon"
-      aria-label="Undo"
-      data-tip="Undo"
+    <Tool
+      label="Undo"
+      icon={icons.undo_2}
       disabled={not studio.can_undo}
       on.click={studio.step_back()}
-    >
-      <Icon name={icons.undo_2}/>
-    </button>
-    <button
-      class="ghost icon"
-      aria-label="Redo"
-      data-tip="Redo"
+    />
+    <Tool
+      label="Redo"
+      icon={icons.redo_2}
       disabled={not studio.can_redo}
       on.click={studio.step_forward()}
-    >
-      <Icon name={icons.redo_2}/>
-    </button>
+    />
   </header>
 }

@@ -4,12 +4,16 @@ import ../house { max_pieces }
 import ../piece { Kind }
 import ./easel { Easel }
 import ./furnishing
+import ./inspector { Inspector }
 import ./studio
 
 pub view Workshop() {
   <section class="workshop" aria-label="The rooms">
     <Easel/>
     <Catalog/>
+    if (studio.selected_piece, studio.selected) is (some(piece), some(place)) {
+      <Inspector piece={piece} place={place}/>
+    }
   </section>
 }
 
