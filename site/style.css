@@ -1,6 +1,6 @@
 @import "stet/look";
 
-@palette { color: #e0a93e; gray: warm }
+@palette { color: #e0a93e; gray: cool }
 
 :root {
   --font-heading: "Iowan Old Style", "Palatino Linotype", Palatino, Georgia, serif;
@@ -14,7 +14,7 @@
 
 body { background: var(--night) }
 
-.app { display: grid; grid-template: auto minmax(0, 1fr) / minmax(0, 1fr); height: 100dvh }
+.app { background: var(--night); display: grid; grid-template: auto minmax(0, 1fr) / minmax(0, 1fr); height: 100dvh }
 .app > header { display: flex; flex-wrap: wrap; align-items: center; gap: 6px; padding: 8px 20px; border-bottom: 1px solid var(--line) }
 .app > main { display: grid; grid-template: minmax(0, 1fr) / minmax(0, 1fr) 5px min(var(--workshop-width), 55vw) }
 .divider { border-left: 1px solid var(--line); background: var(--panel); cursor: col-resize }
@@ -24,7 +24,7 @@ h1 { margin: 0 auto 0 0; font-size: 24px; font-weight: 500; letter-spacing: 0 }
 h1 em { color: var(--brass) }
 
 /* The panel for a piece or a room. */
-.settings { display: grid; grid-template-columns: minmax(0, 1fr); gap: 6px }
+.settings { display: grid; grid-template-columns: minmax(0, 1fr); gap: 9px }
 .settings > header { display: flex; align-items: center; gap: 4px }
 .settings h2 { margin: 0 auto 0 0; min-width: 0; font-size: 18px; font-weight: 500; overflow-wrap: anywhere }
 .note { display: flex; align-items: center; justify-content: space-between; gap: 10px; margin: 0; color: var(--muted-foreground) }

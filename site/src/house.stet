@@ -68,6 +68,16 @@ pub fn House.rename(edit self, room: Int, name: Str) { @rooms[room].name = name 
 
 pub fn House.redecorate(edit self, room: Int, theme: Theme) { @rooms[room].theme = theme }
 
+// The theme whose walls and name are least like the rooms that are here already.
+pub fn House.freshest_theme(self) -> Theme {
+  Theme.all.min_by(
+    theme => (
+      @rooms.count(room => room.title() == theme.room_name),
+      @rooms.count(room => room.theme == theme),
+    )
+  ) else panic("there are themes")
+}
+
 // Returns the new room's position, or none if the house is full.
 pub fn House.add_room(edit self, theme: Theme) -> Int? {
   if @rooms.size == max_rooms { return none }

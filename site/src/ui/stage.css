@@ -7,7 +7,7 @@
 .format-square { --ratio: 1 }
 .format-tall { --ratio: 9 / 16 }
 
-.console { display: flex; align-items: center; gap: 28px; width: min(100%, 780px); margin-inline: auto }
+.console { position: relative; display: flex; align-items: center; gap: 28px; width: min(100%, 780px); margin-inline: auto }
 .transport { display: grid; grid-template-columns: minmax(0, 1fr); flex: 1; gap: 6px; min-width: 0 }
 
 .route { display: flex; flex-wrap: wrap; align-items: baseline; gap: 0 12px; margin: 0; color: var(--muted-foreground); overflow-wrap: anywhere }

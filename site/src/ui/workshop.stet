@@ -1,19 +1,26 @@
 // The side of the page where rooms are furnished.
 import icons { Icon }
+import widgets/tabs
 import ../house { max_pieces }
 import ../piece { Kind }
 import ./easel { Easel }
 import ./furnishing
 import ./inspector { Inspector }
+import ./room_list { RoomSettings, RoomTabs }
 import ./studio
 
 pub view Workshop() {
   <section class="workshop" aria-label="The rooms">
-    <Easel/>
-    <Catalog/>
-    if (studio.selected_piece, studio.selected) is (some(piece), some(place)) {
-      <Inspector piece={piece} place={place}/>
-    }
+    <RoomTabs/>
+    <tabs.Panel id="rooms" class="bench">
+      <Easel/>
+      <Catalog/>
+      if (studio.selected_piece, studio.selected) is (some(piece), some(place)) {
+        <Inspector piece={piece} place={place}/>
+      } else {
+        <RoomSettings/>
+      }
+    </tabs.Panel>
   </section>
 }
 

@@ -1,0 +1,60 @@
+import test_tabs { css, role }
+import ./examples { three_rooms }
+import ./visitor { open_stopped, route, shows, zoom_shows }
+
+with test_tabs
+
+test "a new room joins the loop once a frame shows it and one of its own leads back" {
+  tab = open_stopped()
+  tab.click("New room")
+  expect tab.texts(role(:tab)) == ["Study", "Parlor", "Attic", "Kitchen"]
+  tab.click(role(:tab, "Attic"))
+  tab.click(role(:button, "Frame showing Study"))
+  tab.click("Show Kitchen")
+
+  // The parlor and the attic still show each other, but that's no way back.
+  expect route(tab)[0] == "No frames lead back to Study."
+  tab.click(role(:tab, "Kitchen"))
+  tab.click("Add frame")
+  expect route(tab) == [
+    "Study → Parlor → Attic → Kitchen → Study",
+    "Each lap shrinks 70.3× and turns 5° clockwise.",
+  ]
+}
+
+test "the zoom can start in another room, with a new name and walls" {
+  tab = open_stopped()
+  tab.click(role(:tab, "Attic"))
+  tab.click("Start the zoom here")
+  tab.click("Crimson")
+  tab.type("Name", "jack's loft")
+  expect route(tab)[0] == "jack's loft → Study → Parlor → jack's loft"
+
+  var house = three_rooms()
+  house.start_in(2)
+  house.redecorate(2, :crimson)
+  expect zoom_shows(tab, house, 0) and shows(tab, "The open room", house, :room(2))
+  tab.type("Name", " ")
+  expect tab.texts(role(:tab)) == ["Study", "Parlor", "Gallery"]
+}
+
+test "removing a room empties its frames, and can be undone" {
+  tab = open_stopped()
+  tab.click(role(:tab, "Attic"))
+  tab.click("Remove room")
+  tab.click("Remove room")
+  expect tab.texts(role(:tab)) == ["Study"] and tab.is_disabled("Remove room")
+  tab.click(role(:button, "Empty frame"))
+  expect tab.texts(css(".note")) == ["This frame is empty. Choose a room for it to show."]
+  tab.click("Undo")
+  tab.click("Undo")
+  expect zoom_shows(tab, three_rooms(), 0)
+}
+
+test "a house stops at six rooms, and undoing the open one opens another" {
+  tab = open_stopped()
+  for _ in 0..3 { tab.click("New room") }
+  expect tab.count(role(:tab)) == 6 and not tab.is_visible("New room")
+  tab.click("Undo")
+  expect tab.value("Name") == "Sunroom"
+}

@@ -1,0 +1,94 @@
+// The house's rooms, and the settings of the one that's open.
+import icons { Icon }
+import widgets/tabs
+import ../art/backdrop { wall_color }
+import ../house { Theme, max_rooms }
+import ./painter { Picture }
+import ./studio
+import ./tool { Tool }
+
+fn add_room() {
+  studio.change(it => _ = it.house.add_room(it.house.freshest_theme()))
+  studio.open(studio.house.rooms.size - 1)
+}
+
+fn remove_room() {
+  studio.select(none)
+  studio.change(it => it.house.remove_room(studio.open_room))
+}
+
+pub view RoomTabs() {
+  live positions = List.filled_by(studio.house.rooms.size, position => position)
+
+  <div class="rooms">
+    <tabs.Tabs
+      id="rooms"
+      aria-label="Rooms"
+      items={@positions}
+      selected={studio.open_room}
+      on.select={studio.open(value)}
+    >
+      view label(position) {
+        room = studio.house.rooms.get(position) else return
+        <span class="thumbnail" aria-hidden="true">
+          <Picture house={studio.house} subject={:room(position)} label={room.title()}/>
+        </span>
+        <span class="title">{room.title()}</span>
+      }
+    </tabs.Tabs>
+    if studio.house.rooms.size < max_rooms {
+      <button class="plain add" on.click={add_room()}>
+        <span class="thumbnail"><Icon name={icons.plus}/></span>
+        <span class="title">"New room"</span>
+      </button>
+    }
+  </div>
+}
+
+pub view RoomSettings() {
+  <div class="settings" role="group" aria-label="This room">
+    <header>
+      <h2>{studio.room.title()}</h2>
+      if studio.open_room == studio.house.start {
+        <span class="badge primary">"The zoom starts here"</span>
+      } else {
+        <button class="small" on.click={studio.change(it => it.house.start_in(studio.open_room))}>
+          <Icon name={icons.flag}/>"Start the zoom here"
+        </button>
+      }
+      <Tool
+        label="Remove room"
+        icon={icons.trash_2}
+        disabled={studio.house.rooms.size == 1}
+        on.click={remove_room()}
+      />
+    </header>
+    <label class="setting">
+      <span>"Name"</span>
+      <input
+        maxlength="20"
+        value={studio.room.name}
+        on.input={studio.adjust(it => it.house.rename(studio.open_room, value))}
+        on.change={studio.settle()}
+      />
+    </label>
+    <div class="setting" role="group" aria-label="Walls">
+      <span>"Walls"</span>
+      for theme in Theme.all { <Swatch theme={theme}/> }
+    </div>
+    <p class="note">"Drag a piece to move it. Click a frame to choose its room."</p>
+  </div>
+}
+
+view Swatch(theme: Theme) {
+  wall = wall_color(theme)
+
+  <button
+    class="plain swatch"
+    aria-label={theme.label}
+    data-tip={theme.label}
+    aria-pressed={theme == studio.room.theme}
+    style.background-color="rgb({wall.red} {wall.green} {wall.blue})"
+    on.click={studio.change(it => it.house.redecorate(studio.open_room, theme))}
+  ></button>
+}
