@@ -31,7 +31,7 @@ fn Grid.add(edit self, position: Int, shape: Shape) {
   for row in @row_of(low)..=@row_of(high) {
     for column in @column_of(low)..=@column_of(high) {
       middle = corner + (Point(F64(column), F64(row)) + 0.5) * @cell_size
-      if shape.figure.distance(middle) < margin + half_diagonal {
+      if shape.may_touch(middle, half_diagonal, @widest_pixel) {
         @cells[row * @columns + column].push(position)
       }
     }

@@ -61,12 +61,18 @@ fn Shape.placed(self, placement: Similarity) -> Shape {
   }
 }
 
+// It's false only if the shape misses every pixel of this width within `radius` of the point.
+pub fn Shape.may_touch(self, point: Point, radius: F64, pixel: F64) -> Bool {
+  if @trim is :inside(figure) and figure.distance(point) > radius + pixel / 2.0 { return false }
+  @figure.distance(point) < radius + max(pixel, @blur) / 2.0
+}
+
 // How much the shape hides of a pixel of this width, from 0 to 1.
 pub fn Shape.coverage(self, point: Point, pixel: F64) -> F64 {
-  sharpness = 1.0 / max(pixel, @blur)
-  var covered = 0.5 - @figure.distance(point) * sharpness
-  if covered <= 0.0 { return 0.0 }
-  covered = if covered >= 1.0 { 1.0 } else { @edge_coverage(covered, sharpness) }
+  edge = if @blur > pixel { @blur } else { pixel }
+  distance = @figure.distance(point)
+  if distance >= edge / 2.0 { return 0.0 }
+  covered = if distance <= -edge / 2.0 { 1.0 } else { @edge_coverage(distance, 1.0 / edge) }
 
   @opacity * covered * match @trim {
     :whole => 1.0
@@ -76,7 +82,8 @@ pub fn Shape.coverage(self, point: Point, pixel: F64) -> F64 {
 }
 
 // A shape that's smaller than a pixel fades, which stops distant rooms from glittering.
-fn Shape.edge_coverage(self, share: F64, sharpness: F64) -> F64 {
+fn Shape.edge_coverage(self, distance: F64, sharpness: F64) -> F64 {
+  share = 0.5 - distance * sharpness
   eased = if @blur > 0.0 { share * share * (3.0 - 2.0 * share) } else { share }
   min(eased, @figure.thickness() * sharpness) * min(1.0, @figure.length() * sharpness)
 }

@@ -4,16 +4,11 @@ import json
 import worker
 import ../darkroom
 import ../house { House }
+import ../pacing { next_scale }
 import ../picture { Shot, Subject }
 
 // A band is worth a worker of its own only if it has about this many pixels.
-const pixels_per_band = 60_000
-
-// While a picture is moving, it gives up some sharpness if a frame takes longer than `slow`, and
-// takes it back if a frame takes less than `quick`.
-const slow = 26ms
-const quick = 15ms
-const least_sharpness = 0.4
+const pixels_per_band = 20_000
 
 // A worker's script couldn't be loaded.
 pub data CannotPaint {}
@@ -49,11 +44,6 @@ fn show(canvas: HTMLCanvasElement, house: House, shot: Shot) {
 
 fn scaled(length: Int, scale: F64) -> Int { (F64(length) * scale).round().to_int_clamped(1, 4096) }
 
-fn adjusted(sharpness: F64, frame_time: Duration) -> F64 {
-  change = if frame_time > slow { -0.02 } else if frame_time < quick { 0.02 } else { 0.0 }
-  (sharpness + change).clamp(least_sharpness, 1.0)
-}
-
 // A canvas that keeps up with a house. If it falls behind, it skips to the latest picture.
 pub view Picture(house: House, subject: Subject, label: Str, is_moving: Bool = false) {
   var size = (0, 0)
@@ -63,10 +53,10 @@ pub view Picture(house: House, subject: Subject, label: Str, is_moving: Bool = f
   fn keep_painted(canvas: HTMLCanvasElement) {
     ResizeObserver(_ => @size = (canvas.client_width, canvas.client_height)).observe(canvas)
     @size = (canvas.client_width, canvas.client_height)
-    var sharpness = 1.0
+    var moving_scale = 1.0
     loop {
       painted = @wanted
-      scale = window.device_pixel_ratio * if is_moving { sharpness } else { 1.0 }
+      scale = if is_moving { moving_scale } else { window.device_pixel_ratio }
       shot = Shot { subject, width: scaled(@size.0, scale), height: scaled(@size.1, scale) }
       began = Clock.monotonic()
       @has_failed = {
@@ -76,7 +66,11 @@ pub view Picture(house: House, subject: Subject, label: Str, is_moving: Bool = f
         true
       }
 
-      if is_moving { sharpness = adjusted(sharpness, Clock.monotonic() - began) }
+      if is_moving {
+        moving_scale =
+          next_scale(moving_scale, Clock.monotonic() - began, window.device_pixel_ratio)
+      }
+
       await until @wanted != painted
     }
   }
