@@ -1,6 +1,7 @@
 // A page for furnishing rooms whose pictures show one another, and flying down them forever.
 import site
 import extra/panes/divider { Divider }
+import widgets/toasts { ToastList }
 import widgets/tooltips { Tooltips }
 import ./ui/stage { Stage }
 import ./ui/toolbar { Toolbar }
@@ -32,6 +33,7 @@ view Page() {
       />
       <Workshop/>
     </main>
+    <ToastList/>
     <Tooltips/>
   </div>
 }

@@ -61,6 +61,8 @@ test "Escape or an interrupted touch takes back a drag" {
   tab.finger_move(easel, 90.0, 0.0)
   tab.cancel_touch()
   expect easel_shows(tab, three_rooms()) and tab.is_disabled("Undo")
+  tab.reload()
+  expect easel_shows(tab, three_rooms())
 }
 
 test "removing a piece in the middle of a drag moves no other" {

@@ -1,11 +1,15 @@
 // The design that's being worked on, its history, and the part of it that's selected.
+import storage
 import extra/undo
 import ../design { Design }
-import ../examples
+import ../examples { Example }
 import ../flight { Flight }
 import ../house { Place }
 
-pub var current = Design { house: examples.three_rooms() }
+live saved = storage.slot("design", Example.three_rooms.design(), on.outside_change: catch_up())
+pub live was_unreadable = @saved.is_unreadable
+
+pub var current = @saved.value
 pub live house = @current.house
 pub live flight = Flight.through(@house)
 
@@ -48,9 +52,16 @@ pub fn change(make_change: fn(edit Design)) {
 // Makes part of a change. All the parts up to the next `settle` are one step.
 pub fn adjust(make_change: fn(edit Design)) {
   if @before_gesture is none { @before_gesture = @current }
+  update(make_change)
+}
+
+// Every change comes through here, so that what's saved is always what's on the screen.
+fn update(make_change: fn(edit Design)) {
   var changed = @current
   make_change(edit changed)
+  if changed == @current { return }
   @current = changed
+  @saved.set(changed)
 }
 
 pub fn settle() {
@@ -59,15 +70,30 @@ pub fn settle() {
 }
 
 // Takes back the gesture that's under way.
-pub fn abandon() { @current = @before_gesture.take() else return }
+pub fn abandon() {
+  before = @before_gesture.take() else return
+  update(it => it = before)
+}
 
 // The pieces may be in another order afterward, so these drop the selection.
 pub fn step_back() {
   select(none)
-  @history.undo(edit @current)
+  update(it => @history.undo(edit it))
 }
 
 pub fn step_forward() {
   select(none)
-  @history.redo(edit @current)
+  update(it => @history.redo(edit it))
+}
+
+pub fn start_from(example: Example) {
+  open(0)
+  change(it => it = example.design())
+}
+
+// Another tab has saved. This tab's history goes, or Undo here would erase that tab's work.
+fn catch_up() {
+  select(none)
+  @history.clear()
+  @current = @saved.value
 }

@@ -1,6 +1,9 @@
 // The top of the page, and the keyboard's shortcuts.
 import icons { Icon }
+import widgets/menus
 import widgets/shortcuts { Command }
+import widgets/toasts
+import ../examples { Example }
 import ./furnishing
 import ./playback
 import ./studio
@@ -31,6 +34,22 @@ pub fn press_key(event: KeyEvent) {
   }
 }
 
+fn start_from(example: Example) {
+  was_own_work = Example.all.all(other => other.design().house != studio.house)
+  studio.start_from(example)
+  if was_own_work { toasts.show("Undo brings back your own rooms.") }
+}
+
+task report_unreadable {
+  run while studio.was_unreadable
+
+  toasts.show(
+    "Your saved rooms couldn't be read, so here is an example.",
+    kind: :warning,
+    duration: 0s,
+  )
+}
+
 pub view Toolbar() {
   <header>
     <h1>"The Room " <em>"Inside Itself"</em></h1>
@@ -46,5 +65,11 @@ pub view Toolbar() {
       disabled={not studio.can_redo}
       on.click={studio.step_forward()}
     />
+    <menus.Menu class="ghost">
+      view label() { "Start from" <Icon name={icons.chevron_down}/> }
+      for example in Example.all {
+        <menus.MenuItem on.click={start_from(example)}>{example.label}</menus.MenuItem>
+      }
+    </menus.Menu>
   </header>
 }

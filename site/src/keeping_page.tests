@@ -1,0 +1,57 @@
+import test_tabs { css, role }
+import ./examples { Example }
+import ./picture { Instant }
+import ./visitor { open_stopped, route, shows }
+
+with test_tabs
+
+test "the work is still there after a reload, even a name that's half typed" {
+  tab = open_stopped()
+  tab.click("Start from")
+  tab.click("One room, twisted")
+  tab.type("Name", "Scull")
+  tab.reload()
+  expect route(tab) == ["Scull → Scull", "Each lap shrinks 2.2× and doesn't turn."]
+  instant = Instant { tick: 0, ticks_per_lap: 240, twist: 2.0 }
+  expect shows(tab, "The endless zoom", Example.one_room.design().house, :zoom(instant))
+}
+
+test "starting afresh can be undone" {
+  tab = open_stopped()
+  tab.click("New room")
+  tab.click("Add lamp")
+  tab.click("Start from")
+  tab.click("An empty room")
+  expect route(tab)[0] == "No frames lead back to Sunroom." and tab.count(css(".target")) == 0
+  expect tab.is_visible("Undo brings back your own rooms.")
+  tab.click("Undo")
+  expect tab.count(role(:tab)) == 4
+}
+
+test "two tabs take turns without losing each other's work" {
+  (first, second) = (open_stopped(), open_stopped())
+  first.type("Name", "Den")
+  second.click("New room")
+  expect first.is_disabled("Undo")
+  first.click("Add cat")
+  expect second.texts(role(:tab)) == ["Den", "Parlor", "Attic", "Kitchen"]
+}
+
+test "a drag ends if another tab takes away its room" {
+  (first, second) = (open_stopped(), open_stopped())
+  first.point_at(css(".easel svg"), 0.0, -80.0)
+  first.pointer_down()
+  second.click("Remove room")
+  saved = second.stored(:local, "design")
+  first.point_at(css(".easel svg"), 50.0, 0.0)
+  first.pointer_up()
+  expect first.stored(:local, "design") == saved and first.texts(role(:tab)) == ["Parlor", "Attic"]
+}
+
+test "saved rooms that can't be read are reported" {
+  tab = open_stopped()
+  tab.store(:local, "design", `{"house":{"rooms":[],"start":0}}`)
+  tab.reload()
+  expect tab.is_visible("Your saved rooms couldn't be read, so here is an example.")
+  expect route(tab)[0] == "Study → Parlor → Attic → Study"
+}
