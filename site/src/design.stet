@@ -1,6 +1,7 @@
 // Everything that someone makes on the page: a house, and the way that it's filmed.
 import json { Json }
 import ./house { House }
+import ./picture { Shot, Subject }
 
 pub const ticks_per_second = 60
 pub const max_twist = 3
@@ -16,7 +17,18 @@ pub table Format | label: Str    | across: Int | down: Int {
   tall           | "Tall 9:16"   | 9           | 16
 }
 
+// The width and height of a picture in this format.
+pub fn Format.pixels(self, longer_side: Int) -> (Int, Int) {
+  longer = max(@across, @down)
+  (longer_side * @across / longer, longer_side * @down / longer)
+}
+
 pub data Design { house: House, twist: Twist = 0, seconds: Seconds = 9, format: Format = :classic }
 pub Design is Json
 
 pub fn Design.ticks_per_lap(self) -> Int { @seconds * ticks_per_second }
+
+pub fn Design.shot(self, subject: Subject, longer_side: Int) -> Shot {
+  (width, height) = @format.pixels(longer_side)
+  Shot { subject, width, height }
+}

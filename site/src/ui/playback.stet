@@ -5,14 +5,19 @@ pub fn prefers_stillness() -> Bool { Window.matches_media("(prefers-reduced-moti
 
 pub var is_playing = not prefers_stillness()
 
+// The zoom waits while a moment of it is being saved.
+pub var is_saving = false
+
 // This is a share of the lap, so the picture stays put when the lap's length is changed.
 var progress = 0.0
 
 pub live ticks_per_lap = studio.current.ticks_per_lap()
 pub live tick = (@progress * F64(@ticks_per_lap)).to_int_clamped(0, @ticks_per_lap - 1)
-pub live is_flying = @is_playing and studio.flight is not none
+pub live is_flying = @is_playing and not @is_saving and studio.flight is not none
 
 pub fn toggle() { @is_playing = not @is_playing }
+
+pub fn set_saving(is_open: Bool) { @is_saving = is_open }
 
 // Stops at a tick. One that's past either end of the lap comes round to the other.
 pub fn stop_at(wanted: Int) {

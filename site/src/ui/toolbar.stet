@@ -6,6 +6,7 @@ import widgets/toasts
 import ../examples { Example }
 import ./furnishing
 import ./playback
+import ./save_dialog { SaveDialog }
 import ./studio
 import ./tool { Tool }
 
@@ -71,5 +72,9 @@ pub view Toolbar() {
         <menus.MenuItem on.click={start_from(example)}>{example.label}</menus.MenuItem>
       }
     </menus.Menu>
+    <button class="primary" on.click={playback.set_saving(true)}>
+      <Icon name={icons.download}/>"Save"
+    </button>
   </header>
+  if playback.is_saving { <SaveDialog on.close={playback.set_saving(false)}/> }
 }
