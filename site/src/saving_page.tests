@@ -1,5 +1,8 @@
 import test_tabs { becomes_true, css, wait }
+import ./design { Design }
 import ./examples { three_rooms }
+import ./film
+import ./gif/encoding
 import ./picture { Instant }
 import ./visitor { open_flying, open_stopped, shows }
 
@@ -34,4 +37,28 @@ test "the zoom holds its moment while the dialog is open, and Cancel saves nothi
   tab.click("Cancel")
   wait(1s)
   expect tab.downloads().is_empty() and tab.texts(css(".counter")) != moment
+}
+
+test "a lap is saved as a GIF that has each of its frames once, in order" {
+  set_time_limit(120s)
+  tab = open_stopped()
+  tab.type("Lap", "2")
+  tab.type("Picture shape", "Wide 16:9")
+  tab.click("Save")
+  tab.click("320 × 180")
+  expect becomes_true(10s, () => tab.is_visible("Saved room-inside-itself.gif."))
+
+  design = Design { house: three_rooms(), seconds: 2, format: :wide }
+  palette = film.palette_for(design)
+  var expected = encoding.header(320, 180, palette.colors)
+  for tick in 0..50 { expected.extend(film.frame(design, 320, palette, tick)) }
+  expect tab.downloads()[0].body == expected + [0x3b]
+}
+
+test "with no loop, only a still is offered" {
+  tab = open_stopped()
+  tab.click("Start from")
+  tab.click("An empty room")
+  tab.click("Save")
+  expect tab.texts(css(".sizes button")) == ["1920 × 1440", "3840 × 2880", "7680 × 5760"]
 }

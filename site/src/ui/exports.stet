@@ -1,8 +1,14 @@
 // Makes the files that can be saved. Each calls `report` with the share that's done.
 import browser
+import json
+import worker
+import ../darkroom
+import ../design { Design }
+import ../film
+import ../gif/encoding
 import ../house { House }
 import ../picture { Shot }
-import ./painter { CannotPaint, paint_bands }
+import ./painter { CannotPaint, paint_bands, worker_count }
 
 const rows_at_once = 240
 
@@ -23,4 +29,24 @@ pub fn still(house: House, shot: Shot, report: fn(F64)) -> File {
     "room-inside-itself.png",
     type: "image/png",
   )
+}
+
+pub fn animation(design: Design, size: Int, report: fn(F64)) -> File {
+  design_json = json.encode(design)
+  palette = await worker.run(() => darkroom.film_palette(design_json)) else fail CannotPaint {}
+  (width, height) = design.format.pixels(size)
+  var parts: List<Uint8Array> = [Uint8Array(encoding.header(width, height, palette.colors))]
+  ticks = List.filled_by(film.frame_count(design), tick => tick)
+  for batch in ticks.chunks(worker_count()) {
+    frames = await all_of(batch, tick => {
+      await worker.run(() => darkroom.film_frame(design_json, size, palette, tick))
+        else fail CannotPaint {}
+    })
+
+    for frame in frames { parts.push(Uint8Array(frame)) }
+    report(F64(batch[0] + batch.size) / F64(ticks.size))
+  }
+
+  parts.push(Uint8Array([encoding.trailer]))
+  File(parts, "room-inside-itself.gif", type: "image/gif")
 }

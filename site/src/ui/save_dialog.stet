@@ -1,4 +1,4 @@
-// Saves the moment that's on the screen.
+// Saves the moment that's on the screen, or a whole lap.
 import browser
 import widgets/dialog
 import ../picture { Instant, Subject }
@@ -9,6 +9,9 @@ import ./studio
 
 // These are the lengths of a picture's longer side.
 const still_sizes = [1920, 3840, 7680]
+const animation_sizes = [320, 480, 720]
+
+type Product = still | animation
 
 pub view SaveDialog(on.close) {
   var progress = 0.0
@@ -19,15 +22,21 @@ pub view SaveDialog(on.close) {
     twist: F64(studio.current.twist),
   })
 
-  action save(size: Int) {
+  fn make(product: Product, size: Int) -> File {
+    // Another tab may change the design before this is done.
+    design = copy studio.current
+    match product {
+      :still =>
+        await exports.still(design.house, design.shot(@moment, size), done => @progress = done)
+      :animation => await exports.animation(design, size, done => @progress = done)
+    }
+  }
+
+  action save(product: Product, size: Int) {
     skip if running
 
     (@progress, @notice) = (0.0, "Painting…")
-    file = await exports.still(
-      studio.house,
-      studio.current.shot(@moment, size),
-      done => @progress = done,
-    ) catch _ {
+    file = await make(product, size) catch _ {
       @notice = "This browser couldn't make that. Try a smaller size."
       return
     }
@@ -50,12 +59,17 @@ pub view SaveDialog(on.close) {
       <Picture house={studio.house} subject={@moment} label="This moment"/>
     </div>
     <h3>"This moment, as a still picture"</h3>
-    <div class="sizes">
-      for size in still_sizes {
-        (width, height) = studio.current.format.pixels(size)
-        <button disabled={save.running} on.click={save(size)}>"{width} × {height}"</button>
-      }
-    </div>
+    <Sizes sizes={still_sizes} is_disabled={save.running} on.choose={save(:still, value)}/>
+    <h3>"The whole lap, as a looping GIF"</h3>
+    if studio.flight is none {
+      <p class="note">"There's no lap until some frames lead back to the starting room."</p>
+    } else {
+      <Sizes
+        sizes={animation_sizes}
+        is_disabled={save.running}
+        on.choose={save(:animation, value)}
+      />
+    }
     <footer>
       <p role="status">{@notice}</p>
       if save.running {
@@ -66,4 +80,15 @@ pub view SaveDialog(on.close) {
       </button>
     </footer>
   </dialog.Dialog>
+}
+
+view Sizes(sizes: [Int], is_disabled: Bool, on.choose: Int) {
+  <div class="sizes">
+    for size in sizes {
+      (width, height) = studio.current.format.pixels(size)
+      <button type="button" disabled={is_disabled} on.click={on.choose(size)}>
+        "{width} × {height}"
+      </button>
+    }
+  </div>
 }
