@@ -14,7 +14,7 @@ const room_diagonal = 1000.0
 pub type Interior { shapes: List<Shape>, tone: Color, grids: List<Grid> }
 
 pub fn Interior.new(drawing: Drawing, tone: Color) -> Interior {
-  fineness = [(10, 3.0), (25, 12.0), (100, 60.0), (800, room_diagonal)]
+  fineness = [(10, 3.0), (16, 10.0), (25, 30.0), (50, 90.0), (100, 270.0), (800, room_diagonal)]
   grids = fineness.map(((cell_size, pixel)) => Grid(drawing.shapes, cell_size, pixel))
   Interior { shapes: drawing.shapes, tone, grids }
 }
@@ -57,10 +57,13 @@ pub fn color_seen(rooms: [Interior], start: Ray) -> Color {
   ink.color
 }
 
+spec fn is_seen_through(shape: Shape, ray: Ray) -> Bool {
+  shape.opening is not none and shape.coverage(ray.point, ray.pixel) != 0.0
+}
+
 spec fn meets_no_opening(room: Interior, ray: Ray) -> Bool {
   every position in room.near(ray) {
-    room.shapes[position].opening is none
-      or room.shapes[position].coverage(ray.point, ray.pixel) == 0.0
+    if room.shapes.get(position) is some(shape) { not is_seen_through(shape, ray) }
   }
 }
 
@@ -72,43 +75,47 @@ fn follow(rooms: [Interior], start: Ray, edit ink: Ink) -> Ray {
   var ray = start
   loop {
     if ray.pixel > room_diagonal { return ray }
-    ray = rooms[ray.room].cross(ray, edit ink) else return ray
+    ray = cross(rooms, ray, edit ink) else return ray
   }
 }
 
-// Adds the paint that's in front, and returns the ray beyond if it goes in through an opening.
-fn Interior.cross(self, ray: Ray, edit ink: Ink) -> Ray? {
-  claim if result is none { ink.is_opaque() or meets_no_opening(self, ray) }
+// An opening that a pixel sees into, with the share of the pixel that does.
+data Glimpse { opening: Opening, share: F64 }
 
-  near = @near(ray)
-  for index, position in near {
-    shape = @shapes[position]
+// Adds one room's paint, and returns the ray beyond if the pixel sees into an opening. A pixel that
+// straddles several goes into the one that it sees most of, and takes the tones of the others.
+fn cross(rooms: [Interior], ray: Ray, edit ink: Ink) -> Ray? {
+  require 0 <= ray.room < rooms.size
+  claim if result is none { ink.is_opaque() or meets_no_opening(rooms[ray.room], ray) }
+
+  room = rooms[ray.room]
+  var best: Glimpse? = none
+  near = room.near(ray)
+  for done, position in near {
+    invariant best is not none
+      or every i in 0..done { not is_seen_through(room.shapes[near[i]], ray) }
+
+    shape = room.shapes[position]
     coverage = shape.coverage(ray.point, ray.pixel)
     if coverage == 0.0 { continue }
     if shape.opening is some(opening) {
-      if coverage < 1.0 { ink.add(@flat_color(near[index + 1..], ray), 1.0 - coverage) }
-      return ray.through(opening)
-    }
-
-    ink.add(shape.color_at(ray.point), coverage)
-    if ink.is_opaque() { return none }
-  }
-
-  none
-}
-
-// A pixel on the edge of an opening also sees a little of the frame around it.
-fn Interior.flat_color(self, positions: [Int], ray: Ray) -> Color {
-  var ink = Ink {}
-  for position in positions {
-    shape = @shapes[position]
-    if shape.opening is none {
-      ink.add(shape.color_at(ray.point), shape.coverage(ray.point, ray.pixel))
+      share = coverage * ink.clear
+      if best is none or share > (best?.share else 0.0) { best = Glimpse { opening, share } }
+      ink.add(rooms[opening.room].tone, coverage)
+    } else {
+      ink.add(shape.color_at(ray.point), coverage)
     }
 
     if ink.is_opaque() { break }
   }
 
-  ink.add(@tone, 1.0)
-  ink.color
+  // The tone that stood in for the next room is taken out again, which leaves its share clear.
+  glimpse = try best
+  ink.add(room.tone, 1.0)
+  ink = Ink {
+    color: ink.color - rooms[glimpse.opening.room].tone * glimpse.share,
+    clear: glimpse.share,
+  }
+
+  ray.through(glimpse.opening)
 }

@@ -50,3 +50,13 @@ test "what's in front of a frame tints what's in it" {
   room.fill(box(100, -50, 180, 50), red, opacity: 0.2)
   expect color_across(room, 150.0, 1.0) == hex(0x3300cc)
 }
+
+test "a pixel that grazes one picture still goes into the one behind" {
+  var room = nested_room()
+  room.open(box(150.25, -50, 250, 50), Opening {
+    room: 0,
+    inward: Similarity { factor: Point(8, 0) },
+  })
+
+  expect color_across(room, 150.0, 1.0) == blue.toward(green, 0.25)
+}
