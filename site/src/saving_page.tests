@@ -3,28 +3,28 @@ import ./design { Design }
 import ./examples { three_rooms }
 import ./film
 import ./gif/encoding
-import ./picture { Instant }
+import ./picture { Instant, Shot, Subject, paint }
+import ./png_reader { pixels_of }
 import ./visitor { open_flying, open_stopped, shows }
 
 with test_tabs
 
 test "a moment is saved as a large PNG in the chosen shape" {
+  set_time_limit(120s)
   tab = open_stopped()
   tab.type("Moment", "123")
   tab.type("Picture shape", "Tall 9:16")
   tab.press_in(css("[role=slider]"), "right")
   tab.click("Save")
-  expect shows(
-    tab,
-    "This moment",
-    three_rooms(),
-    :zoom(Instant { tick: 123, ticks_per_lap: 540, twist: 1.0 }),
-  )
+  moment = Subject.zoom(Instant { tick: 123, ticks_per_lap: 540, twist: 1.0 })
+  expect shows(tab, "This moment", three_rooms(), moment)
   tab.click("1080 × 1920")
   expect tab.is_disabled("2160 × 3840")
   expect becomes_true(10s, () => tab.is_visible("Saved room-inside-itself.png."))
   [file] = tab.downloads() else panic("there should be one file")
   expect file.body[1..4] == "PNG" and file.body.be32(16) == 1080 and file.body.be32(20) == 1920
+  expect pixels_of(file.body)
+    == paint(three_rooms(), Shot { subject: moment, width: 1080, height: 1920 }, 0, 1920)
 }
 
 test "the zoom holds its moment while the dialog is open, and Cancel saves nothing" {
