@@ -36,7 +36,7 @@ pub fn piece_name(house: House, piece: Piece) -> Text {
 pub fn standing(house: House, frame: Standing) -> Text {
   start = house.rooms[house.start].title()
   match frame {
-    :taken => "The zoom flies through this frame."
+    :taken => "The zoom flies through this frame, so it stays in front."
     :passed_over => "This frame leads back to {start} too."
     :no_way_back => "This frame is no step on a way back to {start}."
     :not_reached => "The zoom from {start} doesn't come through this room."

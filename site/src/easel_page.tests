@@ -90,3 +90,13 @@ test "pieces can be added until the room is full" {
   expect tab.count(role(:button, "Cat")) == 16 and tab.is_disabled("Add frame")
   expect tab.is_visible("This room is full. It holds 24 pieces.")
 }
+
+test "a piece that's dropped behind the zoom's frame can be pulled out again" {
+  tab = open_stopped()
+  pull(tab, (-296.0, -190.0), (0.0, -80.0))
+  tab.pointer_up()
+  pull(tab, (0.0, -80.0), (-296.0, -190.0))
+  tab.pointer_up()
+  expect tab.attribute(role(:button, "Clock"), "transform") == "translate(-296 -190) rotate(0)"
+  expect easel_shows(tab, three_rooms()) and tab.is_enabled("Undo")
+}

@@ -16,7 +16,7 @@ test "a frame can contain the room that it hangs in" {
   tab.type("Turn", "-20")
   expect route(tab) == ["Study → Study", "Each lap shrinks 2.0× and turns 20° counterclockwise."]
   expect tab.texts(css(".settings .reading")) == ["50%", "-20°"]
-  expect tab.is_visible("The zoom flies through this frame.")
+  expect tab.is_visible("The zoom flies through this frame, so it stays in front.")
 }
 
 test "the page says when no frames lead back, and flies again once one does" {
@@ -39,7 +39,7 @@ test "a second way back is taken only when it's asked for" {
   expect route(tab)[0] == "Study → Parlor → Attic → Study"
   tab.click("Fly through this one")
   expect route(tab) == ["Study → Study", "Each lap shrinks 4.2× and doesn't turn."]
-  expect tab.is_visible("The zoom flies through this frame.")
+  expect tab.is_visible("The zoom flies through this frame, so it stays in front.")
 }
 
 test "a frame that shrinks to fit as it turns is as large as before when it's turned back" {

@@ -6,5 +6,6 @@ svg { position: absolute; inset: 0; width: 100%; height: 100%; overflow: visible
 .outline { fill: none; stroke: #fff; stroke-width: 3; stroke-dasharray: 10 6; pointer-events: none; filter: drop-shadow(0 0 2px #000) }
 
 .handle { fill: #fff; stroke: var(--night); stroke-width: 3 }
+.move { cursor: move }
 .turn { cursor: grab }
 .resize { cursor: nwse-resize }

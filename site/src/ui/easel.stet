@@ -110,6 +110,8 @@ view Handles(piece: Piece) {
 
   <g transform="translate({piece.pose.x} {piece.pose.y}) rotate({piece.pose.turn})">
     <rect class="outline" x={-half.x} y={-half.y} width={2.0 * half.x} height={2.0 * half.y}/>
+    // This one reaches a piece that's hidden behind another.
+    <circle class="handle move" r="9" on.pointerdown={@gripped = :move}/>
     <circle class="handle turn" cy={-half.y - 8.0} r="13" on.pointerdown={@gripped = :turn}/>
     <rect
       class="handle resize"
