@@ -1,6 +1,6 @@
 @import "stet/look";
 
-@palette { color: #e0a93e; gray: cool }
+@palette { color: #e0a93e; gray: neutral }
 
 :root {
   --font-heading: "Iowan Old Style", "Palatino Linotype", Palatino, Georgia, serif;
@@ -12,7 +12,7 @@
   --line: #38313f;
 }
 
-body { background: var(--night) }
+.help { --popover-width: 23rem }
 
 .app { background: var(--night); display: grid; grid-template: auto minmax(0, 1fr) / minmax(0, 1fr); height: 100dvh }
 .app > header { display: flex; flex-wrap: wrap; align-items: center; gap: 6px; padding: 8px 20px; border-bottom: 1px solid var(--line) }
@@ -28,8 +28,10 @@ h1 em { color: var(--brass) }
 .settings > header { display: flex; align-items: center; gap: 4px }
 .settings h2 { margin: 0 auto 0 0; min-width: 0; font-size: 18px; font-weight: 500; overflow-wrap: anywhere }
 .note { display: flex; align-items: center; justify-content: space-between; gap: 10px; margin: 0; color: var(--muted-foreground) }
+.note span { min-width: 0; overflow-wrap: anywhere }
 .note button { flex: none }
 .choices { display: flex; flex-wrap: wrap; gap: 4px; min-width: 0 }
+.choices button { display: block; max-width: 100%; overflow: hidden; text-overflow: ellipsis }
 .choices [aria-pressed="true"] { border-color: var(--brass); color: var(--brass) }
 
 /* A control on one line, between its name and its reading. */
@@ -41,6 +43,11 @@ input[type="range"] { accent-color: var(--brass) }
 
 @media (max-width: 860px) {
   .app, .app > main { display: block; height: auto }
-  .app > header { padding: 8px 12px }
+  .app { min-height: 100dvh }
+  .app > header { justify-content: center; padding: 8px 12px }
   .divider { display: none }
+}
+
+@media (max-width: 620px) {
+  h1 { flex-basis: 100%; text-align: center }
 }

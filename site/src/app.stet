@@ -7,7 +7,7 @@ import ./ui/stage { Stage }
 import ./ui/toolbar { Toolbar }
 import ./ui/workshop { Workshop }
 
-const config = site.Config { wasm: ["site/src/darkroom"] }
+const config = site.Config { base: "./", wasm: ["site/src/darkroom"] }
 
 const narrowest_workshop = 380
 const widest_workshop = 800

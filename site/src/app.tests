@@ -51,3 +51,18 @@ test "the moment after the last is the first" {
   tab.press("l")
   expect tab.texts(css(".counter")) == ["1 / 540"] and zoom_shows(tab, three_rooms(), 0)
 }
+
+test "the page and its help fit a phone" {
+  tab = open_stopped()
+  tab.resize(340, 700)
+  tab.type("Name", "W".repeat(20))
+  tab.click("Add frame")
+  tab.click("Help")
+  expect tab.is_visible("Play or pause")
+  expect not tab.overflows_horizontally(css("html, .workshop"))
+}
+
+test "clicking about at random breaks nothing" {
+  set_time_limit(180s)
+  open_stopped().run_random_steps(80)
+}

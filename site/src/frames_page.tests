@@ -24,6 +24,7 @@ test "the page says when no frames lead back, and flies again once one does" {
   tab.click(study_frame)
   tab.click("Remove piece")
   expect route(tab)[0] == "No frames lead back to Study." and tab.is_disabled("Play")
+  tab.press("k")
   wait(1s)
   var house = three_rooms()
   house.remove_piece(Place { room: 0, piece: 8 })

@@ -1,6 +1,6 @@
 import ./art/color { Color }
 import ./art/drawing { Drawing }
-import ./piece { Piece, Pose }
+import ./piece { Kind, Piece, Pose }
 import ./samples { frame_of, house_of, linked }
 
 fn busy_house() -> House {
@@ -117,4 +117,24 @@ test "the picture matches a slow model that twists each pixel by itself" {
 test "a room full of the largest frames is painted, though it holds more rooms than could be listed" {
   house = house_of([List.filled_by(24, i => frame_of(0, Pose { x: 3 * i - 36, size: 80 }))])
   expect paint(house, zoom_at(5, 1.0), 0, 90).size == 4 * 120 * 90
+}
+
+test "any house can be painted" (
+  poses: List<(Pose, Bool, Bool)>,
+  piece: Kind,
+  tick: u8,
+  twist: i8,
+) {
+  var house = linked([[], []])
+  for (pose, hangs_in_first, shows_first) in poses {
+    _ = house.add_piece(0, Piece(piece, pose))
+    _ = house.add_piece(
+      if hangs_in_first { 0 } else { 1 },
+      frame_of(if shows_first { 0 } else { 1 }, pose),
+    )
+  }
+
+  // With an odd size, the middle pixel can be right on the vanishing point.
+  shot = Shot { ..zoom_at(tick, F64(twist) / 42.0), width: 3, height: 3 }
+  expect paint(house, shot, 0, 3).chunks(4).all(pixel => pixel != [0, 0, 0, 255])
 }

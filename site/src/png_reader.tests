@@ -25,7 +25,8 @@ fn unfiltered(rows: [u8], stride: Int) -> List<u8> {
         1 => left
         2 => up
         3 => (left + up) / 2
-        else => [left, up, corner].min_by(it => (left + up - corner - it).abs()) else panic("there are three")
+        else => [left, up, corner].min_by(it => (left + up - corner - it).abs())
+          else panic("there are three")
       }
 
       out.push(u8.wrap(guess + byte))
@@ -40,7 +41,10 @@ data Code { counts: List<Int>, symbols: List<Int> }
 
 fn Code.new(lengths: [Int]) -> Code {
   used = List.filled_by(lengths.size, i => i).filter(i => lengths[i] > 0)
-  Code { counts: List.filled_by(16, n => lengths.count(it => it == n)), symbols: used.sorted_by(i => lengths[i]) }
+  Code {
+    counts: List.filled_by(16, n => lengths.count(it => it == n)),
+    symbols: used.sorted_by(i => lengths[i]),
+  }
 }
 
 fn Code.next(self, edit input: Reader) -> Int {

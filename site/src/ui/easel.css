@@ -9,3 +9,8 @@ svg { position: absolute; inset: 0; width: 100%; height: 100%; overflow: visible
 .move { cursor: move }
 .turn { cursor: grab }
 .resize { cursor: nwse-resize }
+
+/* In a short window, the room gives way so that a piece's settings stay in sight. */
+@media (min-width: 861px) {
+  .easel { width: min(100%, max(320px, (100dvh - 440px) * 4 / 3)); margin-inline: auto }
+}

@@ -13,7 +13,7 @@ const pixels_per_band = 20_000
 // A worker's script couldn't be loaded.
 pub data CannotPaint {}
 
-pub fn paint_rows(house: House, shot: Shot, top: Int, bottom: Int) -> List<u8> {
+fn paint_rows(house: House, shot: Shot, top: Int, bottom: Int) -> List<u8> {
   house_json = json.encode(house)
   await worker.run(() => darkroom.paint(house_json, shot, top, bottom)) else fail CannotPaint {}
 }

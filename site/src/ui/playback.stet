@@ -15,12 +15,15 @@ pub live ticks_per_lap = studio.current.ticks_per_lap()
 pub live tick = (@progress * F64(@ticks_per_lap)).to_int_clamped(0, @ticks_per_lap - 1)
 pub live is_flying = @is_playing and not @is_saving and studio.flight is not none
 
-pub fn toggle() { @is_playing = not @is_playing }
+pub fn toggle() {
+  if studio.flight is not none { @is_playing = not @is_playing }
+}
 
 pub fn set_saving(is_open: Bool) { @is_saving = is_open }
 
 // Stops at a tick. One that's past either end of the lap comes round to the other.
 pub fn stop_at(wanted: Int) {
+  if studio.flight is none { return }
   @is_playing = false
   @progress = (F64(wanted.floor_mod(@ticks_per_lap)) + 0.001) / F64(@ticks_per_lap)
 }

@@ -44,7 +44,7 @@ view Route() {
       <span>{captions.lap(flight)}</span>
     } else {
       <strong>"No frames lead back to {studio.house.rooms[studio.house.start].title()}."</strong>
-      <span>"Hang one there that shows it, or that shows a room which does."</span>
+      <span>"Hang a frame there that shows the room itself."</span>
     }
   </p>
 }

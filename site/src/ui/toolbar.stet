@@ -54,6 +54,7 @@ task report_unreadable {
 pub view Toolbar() {
   <header>
     <h1>"The Room " <em>"Inside Itself"</em></h1>
+    <Help/>
     <Tool
       label="Undo"
       icon={icons.undo_2}
@@ -77,4 +78,21 @@ pub view Toolbar() {
     </button>
   </header>
   if playback.is_saving { <SaveDialog on.close={playback.set_saving(false)}/> }
+}
+
+view Help() {
+  <menus.Popover
+    class="ghost icon"
+    aria-label="Help"
+    data-tip="Help"
+    popup_label="How it works"
+    popup_class="help"
+  >
+    view label() { <Icon name={icons.circle_question_mark}/> }
+    <p>
+      "Each frame shows a room. When some frames lead from the starting room back to it, the zoom flies through them forever."
+    </p>
+    <p>"The twist dial joins each room to the ones inside it, as a spiral."</p>
+    <shortcuts.Sheet commands={commands.filter(it => it.keys != "backspace")}/>
+  </menus.Popover>
 }
