@@ -66,3 +66,10 @@ test "clicking about at random breaks nothing" {
   set_time_limit(180s)
   open_stopped().run_random_steps(80)
 }
+
+test "moving the divider left gives the workshop more room" {
+  tab = open_stopped()
+  before = tab.bounding_box(css(".workshop")).width
+  tab.press_in(css(".divider"), "left")
+  expect tab.bounding_box(css(".workshop")).width == before + 16.0
+}

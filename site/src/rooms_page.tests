@@ -1,8 +1,20 @@
 import test_tabs { css, role }
 import ./examples { three_rooms }
-import ./visitor { open_stopped, route, shows, zoom_shows }
+import ./visitor { canvas_shows, open_stopped, route, shows, zoom_shows }
 
 with test_tabs
+
+test "each room's tab has its picture" {
+  tab = open_stopped()
+  for room in 0..3 {
+    expect canvas_shows(
+      tab,
+      css("[role=tab]:nth-child({room + 1}) canvas"),
+      three_rooms(),
+      :room(room),
+    )
+  }
+}
 
 test "a new room joins the loop once a frame shows it and one of its own leads back" {
   tab = open_stopped()

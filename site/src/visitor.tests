@@ -28,9 +28,8 @@ pub fn open_stopped() -> BrowserTab {
 pub fn route(tab: BrowserTab) -> List<Text> { tab.texts(css(".route > *")) }
 
 // Whether a canvas has the picture that the rules paint, at twenty points spread over it.
-pub fn shows(tab: BrowserTab, label: Str, house: House, subject: Subject) -> Bool {
+pub fn canvas_shows(tab: BrowserTab, canvas: Str, house: House, subject: Subject) -> Bool {
   wait(100ms)
-  canvas = role(:img, label)
   [width, height] = ["width", "height"].map(name => tab.attribute(canvas, name)?.to_int() else 0)
     else panic("there are two")
   for row in 1..=4 {
@@ -44,6 +43,10 @@ pub fn shows(tab: BrowserTab, label: Str, house: House, subject: Subject) -> Boo
   }
 
   true
+}
+
+pub fn shows(tab: BrowserTab, label: Str, house: House, subject: Subject) -> Bool {
+  canvas_shows(tab, role(:img, label), house, subject)
 }
 
 pub fn zoom_shows(tab: BrowserTab, house: House, tick: Int, twist: F64 = 0.0) -> Bool {
