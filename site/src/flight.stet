@@ -25,6 +25,28 @@ pub type Flight {
   start: Int,
   gates: List<Gate>,
 }
+  // The gates make a ring from the starting room, in which each opens onto the next one's room.
+  claim 0 < @gates.size and @gates.size == @frames.size and @frames[0].room == @start
+  claim every i, gate in @gates {
+    gate.shows == if i + 1 < @frames.size { @frames[i + 1].room } else { @start }
+  }
+  claim loops.has_no_room_twice(@frames)
+
+// Whether the frames lead back to the starting room, and the camera's gates are those very frames.
+pub spec fn Flight.is_loop_of(self, house: House) -> Bool {
+  @start == house.start
+    and loops.leads_back(house, house.start, @frames)
+    and every i, gate in @gates {
+      house.piece_at(@frames[i]) is some(frame)
+        and frame.kind == :frame
+        and frame.shows == gate.shows
+        and identical(gate.inward, frame.placement().inverse())
+    }
+}
+
+pub spec fn Flight.visits(self, room: Int) -> Bool {
+  any frame in @frames { frame.room == room }
+}
 
 // What a pixel sees: a point of a room, and the step from there to what the next pixel sees.
 pub data Sight { room: Int, point: Point, step: Point }
@@ -32,11 +54,13 @@ pub data Sight { room: Int, point: Point, step: Point }
 // Returns none if no frames lead back to the starting room.
 pub fn Flight.through(house: House) -> Flight? {
   claim if result is some(flight) { loops.leads_back(house, house.start, flight.frames) }
+  claim if result is some(flight) { flight.is_loop_of(house) }
   claim if result is none {
     every frames: List<Place> { not loops.leads_back(house, house.start, frames) }
   }
 
   frames = try loops.find_loop(house)
+  proof loops.frames_link_up(house, house.start, frames)
   var lap = Similarity {}, turn = 0, gates = List<Gate>()
   for place in frames {
     frame = house.rooms[place.room].pieces[place.piece]
@@ -51,7 +75,15 @@ pub fn Flight.through(house: House) -> Flight? {
 }
 
 // The position in this room of the frame that the flight goes through.
-pub fn Flight.way_in(self, room: Int) -> Int? { @frames.first_where(it => it.room == room)?.piece }
+pub fn Flight.way_in(self, room: Int) -> Int? {
+  claim every frame in @frames {
+    if frame.room == room { result == frame.piece }
+  }
+
+  claim (result is none) == not @visits(room)
+
+  @frames.first_where(it => it.room == room)?.piece
+}
 
 // How far through its lap the camera is. Time is counted in whole ticks, which are the frames of
 // the animation, so no rounding can build up between one lap and the next.
@@ -73,6 +105,9 @@ pub fn Flight.lean(self, twist: F64) -> Point {
 // What's seen at a point of the screen, which is measured as the starting room is at phase 0. The
 // room is the deepest one on the loop that holds everything within `radius` pixels of the point.
 pub fn Flight.sight(self, point: Point, pixel: F64, radius: F64, phase: F64, lean: Point) -> Sight {
+  // The camera is never in a room that's off the loop.
+  claim @visits(result.room)
+
   var offset = point - @vanishing_point
 
   // The vanishing point itself has no logarithm.
@@ -87,9 +122,17 @@ pub fn Flight.sight(self, point: Point, pixel: F64, radius: F64, phase: F64, lea
 }
 
 fn Flight.deepest(self, outer: Sight, radius: F64) -> Sight {
+  proved require outer.room == @start
+  claim @visits(result.room)
+
   var sight = outer
   loop {
-    for gate in @gates {
+    invariant sight.room == @start
+
+    for i, gate in @gates {
+      // A gate is entered only from the room where its frame hangs.
+      invariant sight.room == if i < @frames.size { @frames[i].room } else { @start }
+
       point = gate.inward.apply(sight.point)
       step = gate.inward.factor * sight.step
       if not (clearance(point) > step.length() * radius) { return sight }

@@ -25,7 +25,12 @@ pub fn Room.title(self) -> Str {
 // The order in which to paint the pieces. The frame that the zoom goes through comes last, so that
 // nothing can block the camera's way.
 pub fn Room.back_to_front(self, way_in: Int?) -> List<Int> {
-  List.filled_by(@pieces.size, position => position).sorted_by(position => way_in == position)
+  claim is_permutation(result, range_list(0, @pieces.size))
+  claim if way_in is some(frame) and 0 <= frame < @pieces.size { result.last() == frame }
+
+  positions = List.filled_by(@pieces.size, position => position)
+  prove if way_in is some(frame) and 0 <= frame < @pieces.size { positions[frame] == frame }
+  positions.sorted_by(position => way_in == position)
 }
 
 // Names a piece by the position of its room in the house, and its own position in that room.

@@ -9,7 +9,7 @@ pub spec fn leads_back(house: House, room: Int, frames: [Place]) -> Bool {
     and if frames.size == 1 { next == house.start } else { leads_back(house, next, frames[1..]) }
 }
 
-spec fn has_no_room_twice(frames: [Place]) -> Bool {
+pub spec fn has_no_room_twice(frames: [Place]) -> Bool {
   every later in 0..frames.size {
     every earlier in 0..later { frames[earlier].room != frames[later].room }
   }
@@ -97,6 +97,17 @@ spec fn is_dead_end(house: House, seen: Set<Int>, room: Int) -> Bool {
   0 <= room < house.rooms.size and every piece in 0..house.rooms[room].pieces.size {
     leads_nowhere_new(house, seen, Place { room, piece })
   }
+}
+
+// Each frame shows the room where the next one hangs, and the last shows the starting room.
+pub proof fn frames_link_up(house: House, room: Int, frames: [Place]) {
+  require leads_back(house, room, frames)
+  claim every i, frame in frames {
+    house.shown_at(frame) == if i + 1 < frames.size { frames[i + 1].room } else { house.start }
+  }
+
+  next = house.shown_at(frames[0]) else return
+  if frames.size > 1 { frames_link_up(house, next, frames[1..]) }
 }
 
 // Dead ends lead only to one another, however many frames are followed.
