@@ -1,4 +1,5 @@
 import ./piece { Pose }
+import ./rings { Hanging, Plan, Ring }
 import ./samples { frame_of, house_of, linked }
 
 // The study shows the parlor, which shows the study.
@@ -44,10 +45,35 @@ test "halfway down two equal frames, the second room is upright and fills the sc
   expect are_alike(seen, Sight { room: 1, point: corner, step: Point(1.0, 0.0) })
 }
 
-test "the camera arrives where it began" (first: Pose, second: Pose, twist: Twist, x: i8, y: i8) {
-  flight = two_rooms(first, second)
-  point = Point(F64(x) * 3.01 + 0.37, F64(y) * 2.01 + 0.21)
-  expect are_alike(see(flight, point, 0.0, F64(twist)), see(flight, point, 1.0, F64(twist)))
+// The odd numbers keep a point off the very edge of a frame, where either room would be right.
+fn on_screen(x: i8, y: i8) -> Point { Point(F64(x) * 3.01 + 0.37, F64(y) * 2.01 + 0.21) }
+
+test "any loop is found, and measured" (plan: Plan) {
+  ring = Ring(plan, each(1..=6))
+  flight = ring.flight()
+  expect flight.frames == ring.frames and flight.turn == ring.turn()
+  expect (flight.shrink / ring.shrink()).is_near(1.0, 1e-12)
+  expect (flight.vanishing_point - ring.vanishing_point()).length() < 1e-9
+}
+
+test "the camera matches a plain model" (plan: Plan, x: i8, y: i8, moment: u8) {
+  ring = Ring(plan, each(1..=6))
+  (flight, point, phase) = (ring.flight(), on_screen(x, y), F64(moment) / 255.0)
+  for radius in [1.503, 17.003] {
+    seen = flight.sight(point, 1.0, radius, phase, flight.lean(0.0))
+    expect are_alike(seen, ring.plain_sight(point, radius, phase))
+  }
+}
+
+fn jumps_at_wrap(flight: Flight, point: Point, twist: F64) -> Bool {
+  not are_alike(see(flight, point, 0.0, twist), see(flight, point, 1.0, twist))
+}
+
+test "the camera arrives where it began" (plan: Plan, x: i8, y: i8) {
+  flight = Ring(plan, each(1..=6)).flight()
+  for halves in -6..=6 {
+    expect not jumps_at_wrap(flight, on_screen(x, y), F64(halves) / 2.0)
+  }
 }
 
 // The angle of a logarithm jumps straight above the vanishing point, so a seam would be there.
@@ -57,10 +83,23 @@ fn has_seam(flight: Flight, twist: F64) -> Bool {
   not are_alike(left, right)
 }
 
-test "a whole twist has no seam, though half of one has" (first: Pose, second: Pose, twist: Twist) {
-  flight = two_rooms(first, second)
-  expect not has_seam(flight, F64(twist))
-  expect has_seam(flight, F64(twist) + 0.5)
+test "a whole twist has no seam, though half of one has" (plan: Plan) {
+  flight = Ring(plan, each(1..=6)).flight()
+  for twist in -3..=3 {
+    expect not has_seam(flight, F64(twist))
+    expect has_seam(flight, F64(twist) + 0.5)
+  }
+}
+
+test "the steepest, shallowest and most turned loops have no jump or seam" {
+  hanging = Hanging { x: 127, y: -128, size: each(10, 80), turn: each(-180, 0, 179, 180) }
+  flight = Ring(Plan { hangings: [hanging; 6] }, each(1..=6)).flight()
+  for twist in -3..=3 {
+    expect not has_seam(flight, F64(twist))
+    for point in [on_screen(-128, 127), flight.vanishing_point + Point(0.3, 0.2)] {
+      expect not jumps_at_wrap(flight, point, F64(twist))
+    }
+  }
 }
 
 test "a walk around the spiral passes each room once for each twist" (twist: Twist) {

@@ -1,6 +1,8 @@
 import ./art/color { Color }
 import ./art/drawing { Drawing }
+import ./design { Twist }
 import ./piece { Kind, Piece, Pose }
+import ./rings { Plan, Ring }
 import ./samples { frame_of, house_of, linked }
 
 fn busy_house() -> House {
@@ -49,6 +51,22 @@ test "a camera that really flies the whole lap sees the first frame" {
   }
 
   expect difference(expose(house, camera, 0, 90), paint(house, zoom_at(0, twist), 0, 90)) < 0.001
+}
+
+test "each tick goes as far down any loop, even the one after the last" (
+  plan: Plan,
+  twist: Twist,
+  tick: u8,
+  x: u8,
+  y: u8,
+) {
+  ring = Ring(plan, each(1..=6))
+  for from in [Int(tick), 99] {
+    cameras = [from, from + 1].map(it => Camera(ring.house, zoom_at(it, F64(twist))))
+    travel = ring.travel(cameras.map(camera => camera.sight(x % 120, y % 90, 1)))
+    expect travel.laps.is_near(0.01, 1e-6)
+    expect travel.degrees.is_near(F64(ring.turn()) / 100.0, 1e-4)
+  }
 }
 
 test "the zoom's first frame is the starting room" {
