@@ -93,6 +93,16 @@ pub fn phase_at(tick: Int, ticks_per_lap: Int) -> F64 {
   F64(tick.floor_mod(ticks_per_lap)) / F64(ticks_per_lap)
 }
 
+// A lap starts at 0, and each tick adds an equal share of it. The last one's share ends at 1.
+pub proof fn ticks_are_even(tick: Int, next: Int, ticks_per_lap: Int) {
+  require 0 <= tick < ticks_per_lap <= 1_000_000 and next == tick + 1
+  claim phase_at(0, ticks_per_lap) == 0.0
+  claim {
+    reached = if next == ticks_per_lap { 1.0 } else { phase_at(next, ticks_per_lap) }
+    (reached - phase_at(tick, ticks_per_lap) - 1.0 / F64(ticks_per_lap)).abs() <= 1e-12
+  }
+}
+
 fn Flight.stride(self) -> Point { Point(-@shrink.ln(), F64(@turn).to_radians()) }
 
 // What logarithms are multiplied by. The spiral has no seam if `twist` is a whole number.

@@ -2,7 +2,8 @@
 import ./art/backdrop { wall_color }
 import ./art/rooms { draw_room }
 import ./flight { Flight, Sight, phase_at }
-import ./house { House }
+import ./house { House, Place }
+import ./loops { leads_back }
 import ./piece { room_half_height, room_half_width }
 import ./plane { Point }
 import ./scene { Interior, Ray, color_seen }
@@ -42,7 +43,20 @@ type Course = standing(room: Int) | flying(flight: Flight, phase: F64, lean: Poi
 // `corner` is the picture's top left and `pixel` is a pixel's width, both in a room's units.
 type Camera { course: Course, width: Int, corner: Point, pixel: F64 }
 
+// The zoom stands still only if there's no way back. Otherwise it's as far down a loop as is due.
+spec fn is_on_course(course: Course, house: House, instant: Instant) -> Bool {
+  match course {
+    :standing(room) => room == house.start
+      and every frames: List<Place> { not leads_back(house, house.start, frames) }
+    :flying(flight, phase, lean) => flight.is_loop_of(house)
+      and identical(phase, phase_at(instant.tick, instant.ticks_per_lap))
+      and identical(lean, flight.lean(instant.twist))
+  }
+}
+
 fn Camera.new(house: House, shot: Shot) -> Camera {
+  claim if shot.subject is :zoom(instant) { is_on_course(result.course, house, instant) }
+
   course = course_of(house, shot.subject)
   room = Point(F64(room_half_width), F64(room_half_height))
   pixel = 2.0 * min(room.x / F64(shot.width), room.y / F64(shot.height))

@@ -25,7 +25,9 @@ pub fn Ring.new(plan: Plan, length: Int) -> Ring {
   for i, room in order[..length] {
     for _ in 0..rng.below(3) { rooms[room].push(Piece(:mirror, Pose { x: 250, size: 30 })) }
     for dead_end in order[length..] {
-      if rng.below(2) == 0 { rooms[room].push(frame_of(dead_end, Pose { x: -250, size: 30 })) }
+      if rng.below(2) == 0 {
+        rooms[room].push(frame_of(dead_end, Pose { x: -250, size: 30 }))
+      }
     }
 
     Hanging { x, y, size, turn } = plan.hangings[i]
