@@ -4,7 +4,7 @@
 // the number of rooms on the screen. That's why the nesting needs no limit but the pixel itself.
 import ./art/color { Color }
 import ./art/drawing { Drawing, Opening, Shape }
-import ./grid { Grid }
+import ./grid { Grid, is_front_to_back, near_misses_nothing }
 import ./plane { Point }
 
 // This is the longest way across a room of 800 by 600.
@@ -12,6 +12,9 @@ const room_diagonal = 1000.0
 
 // A room that's ready to be painted. From far enough away, it's just its `tone`.
 pub type Interior { shapes: List<Shape>, tone: Color, grids: List<Grid> }
+  claim every grid in @grids { grid.lists_all(@shapes) }
+  // Some grid serves for any pixel, until the whole room is smaller than it.
+  claim @grids.last() is some(coarsest) and coarsest.widest_pixel >= 1000.0
 
 pub fn Interior.new(drawing: Drawing, tone: Color) -> Interior {
   fineness = [(10, 3.0), (16, 10.0), (25, 30.0), (50, 90.0), (100, 270.0), (800, room_diagonal)]
@@ -19,8 +22,23 @@ pub fn Interior.new(drawing: Drawing, tone: Color) -> Interior {
   Interior { shapes: drawing.shapes, tone, grids }
 }
 
+// A shape is close to a pixel unless a grid that serves for the pixel finds it out of reach.
+spec fn Interior.is_close(self, shape: Shape, ray: Ray) -> Bool {
+  every grid in @grids {
+    if ray.pixel <= grid.widest_pixel { grid.reaches(shape, ray.point) }
+  }
+}
+
 fn Interior.near(self, ray: Ray) -> [Int] {
+  claim is_front_to_back(result)
+  claim if ray.pixel <= 1000.0 {
+    every position, shape in @shapes {
+      if @is_close(shape, ray) { result.has(position) }
+    }
+  }
+
   for grid in @grids {
+    proof near_misses_nothing(grid, @shapes, ray.point)
     if ray.pixel <= grid.widest_pixel { return grid.near(ray.point) }
   }
 
