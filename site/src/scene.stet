@@ -85,10 +85,53 @@ spec fn meets_no_opening(room: Interior, ray: Ray) -> Bool {
   }
 }
 
+// The share of a pixel that's still clear behind these shapes, if `clear` of it came into the room.
+spec fn Interior.clear_behind(self, positions: [Int], ray: Ray, clear: F64) -> F64 {
+  position = positions.last() else return clear
+  before = @clear_behind(positions[..positions.size - 1], ray, clear)
+  shape = @shapes.get(position) else return before
+  coverage = shape.coverage(ray.point, ray.pixel)
+  if coverage == 0.0 { before } else { before * (1.0 - coverage) }
+}
+
+// Only what's in front of a shape can hide it. The wall behind a picture doesn't count.
+spec fn are_in_front(front: [Int], position: Int) -> Bool {
+  is_front_to_back(front) and every other in front { other > position }
+}
+
+spec fn Interior.hides(self, position: Int, ray: Ray, clear: F64) -> Bool {
+  any front: List<Int> {
+    are_in_front(front, position) and @clear_behind(front, ray, clear) < 0.001
+  }
+}
+
+spec fn Interior.hides_its_pictures(self, ray: Ray, clear: F64) -> Bool {
+  every position, shape in @shapes {
+    if @is_close(shape, ray) and is_seen_through(shape, ray) { @hides(position, ray, clear) }
+  }
+}
+
+// Whether the pixel sees into a picture that takes it to `next`, with `share` of it left clear.
+spec fn Interior.leads_to(self, ray: Ray, clear: F64, next: Ray, share: F64) -> Bool {
+  any position, shape in @shapes {
+    is_seen_through(shape, ray)
+      and shape.opening is some(opening)
+      and identical(next, ray.through(opening))
+      and any front: List<Int> {
+        are_in_front(front, position)
+          and identical(
+            share,
+            shape.coverage(ray.point, ray.pixel) * @clear_behind(front, ray, clear),
+          )
+      }
+  }
+}
+
 // Returns where the pixel ends up.
 fn follow(rooms: [Interior], start: Ray, edit ink: Ink) -> Ray {
   // Wherever another room can be seen, nesting stops only if this one is smaller than a pixel.
   claim result.pixel > 1000.0 or ink.is_opaque() or meets_no_opening(rooms[result.room], result)
+  claim result.pixel > 1000.0 or last cross(rooms, result, _) returned none
 
   var ray = start
   loop {
@@ -105,6 +148,13 @@ data Glimpse { opening: Opening, share: F64 }
 fn cross(rooms: [Interior], ray: Ray, edit ink: Ink) -> Ray? {
   require 0 <= ray.room < rooms.size
   claim if result is none { ink.is_opaque() or meets_no_opening(rooms[ray.room], ray) }
+  claim if result is none and ray.pixel <= 1000.0 {
+    rooms[ray.room].hides_its_pictures(ray, old ink.clear)
+  }
+
+  claim if result is some(next) {
+    rooms[ray.room].leads_to(ray, old ink.clear, next, ink.clear)
+  }
 
   room = rooms[ray.room]
   var best: Glimpse? = none
@@ -112,6 +162,10 @@ fn cross(rooms: [Interior], ray: Ray, edit ink: Ink) -> Ray? {
   for done, position in near {
     invariant best is not none
       or every i in 0..done { not is_seen_through(room.shapes[near[i]], ray) }
+    invariant identical(ink.clear, room.clear_behind(near[..done], ray, old ink.clear))
+    invariant if best is some(it) {
+      room.leads_to(ray, old ink.clear, ray.through(it.opening), it.share)
+    }
 
     shape = room.shapes[position]
     coverage = shape.coverage(ray.point, ray.pixel)
@@ -124,6 +178,7 @@ fn cross(rooms: [Interior], ray: Ray, edit ink: Ink) -> Ray? {
       ink.add(shape.color_at(ray.point), coverage)
     }
 
+    prove identical(ink.clear, room.clear_behind(near[..done + 1], ray, old ink.clear))
     if ink.is_opaque() { break }
   }
 
