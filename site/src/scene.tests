@@ -1,5 +1,9 @@
+import random
 import ./art/color { hex }
 import ./art/figure { box }
+import ./art/rooms { draw_room }
+import ./house { Room, Theme }
+import ./piece { Kind, Piece, Pose }
 import ./plane { Similarity }
 
 const red = hex(0xff0000)
@@ -36,6 +40,16 @@ test "a room that's smaller than a pixel is just its tone" {
   expect color_across(nested_room(), 300.0, 1001.0) == green
 }
 
+test "a room that's no smaller than a pixel is painted, and its picture is entered" {
+  rooms = [Interior(nested_room(), green)]
+  for pixel in 1..=1000 {
+    var ink = Ink {}
+    ray = Ray { room: 0, point: Point {}, pixel: F64(pixel) }
+    expect 1000.0 < follow(rooms, ray, edit ink).pixel <= 2000.0
+    expect color_seen(rooms, Ray { ..ray, point: Point(300, 0) }).blue > 100.0
+  }
+}
+
 test "a pixel on a picture's edge is half inside and half outside" {
   expect color_across(nested_room(is_mirror: true), 200.0, 1.0) == red.toward(blue, 0.5)
 }
@@ -59,4 +73,25 @@ test "a pixel that grazes one picture still goes into the one behind" {
   })
 
   expect color_across(room, 150.0, 1.0) == blue.toward(green, 0.25)
+}
+
+// The proofs stop at what's close to a pixel, and this covers the geometry that decides that.
+test "every shape that touches a pixel is found, however wide the pixel" (theme: Theme, seed: u16) {
+  var rng = random.new(seed), pieces = List<Piece>()
+  for kind in Kind.all {
+    (x, y) = (rng.below(801) - 400, rng.below(601) - 300)
+    pose = Pose { x, y, size: 10 + rng.below(71), turn: rng.below(361) - 180 }
+    pieces.push(Piece(kind, pose, style: rng.below(4)).showing(0))
+  }
+
+  room = Interior(draw_room(Room { name: "", theme, pieces }, 0, none), green)
+  for _ in 0..100 {
+    point = Point(800.0 * rng.float() - 400.0, 600.0 * rng.float() - 300.0)
+    for pixel in room.grids.map(grid => grid.widest_pixel) + [1000.0 * 1e-4.pow(rng.float())] {
+      near = room.near(Ray { room: 0, point, pixel })
+      for position, shape in room.shapes {
+        if not near.has(position) { expect shape.coverage(point, pixel) == 0.0 }
+      }
+    }
+  }
 }

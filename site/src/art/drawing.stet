@@ -63,8 +63,8 @@ fn Shape.placed(self, placement: Similarity) -> Shape {
 
 // It's false only if the shape misses every pixel of this width within `radius` of the point.
 pub fn Shape.may_touch(self, point: Point, radius: F64, pixel: F64) -> Bool {
-  if @trim is :inside(figure) and figure.distance(point) > radius + pixel / 2.0 { return false }
-  @figure.distance(point) < radius + max(pixel, @blur) / 2.0
+  if @trim is :inside(figure) and not figure.may_come_near(point, radius, pixel / 2.0) { return false }
+  @figure.may_come_near(point, radius, max(pixel, @blur) / 2.0)
 }
 
 // How much the shape hides of a pixel of this width, from 0 to 1.

@@ -89,11 +89,24 @@ pub fn Figure.way_down(self, point: Point) -> F64 {
 pub fn Figure.thickness(self) -> F64 { 2.0 * @scale * min(@half.x, @half.y) }
 pub fn Figure.length(self) -> F64 { 2.0 * @scale * max(@half.x, @half.y) }
 
+// What `half` would have to be, to hold every point whose distance is under `margin`. An oval's
+// distance falls short near its tips, so it has to grow in proportion.
+fn Figure.grown_half(self, margin: F64) -> Point {
+  if @outline is :oval { return @half * (1.0 + 2.0 * margin / @thickness()) }
+  @half + margin / @scale
+}
+
+// It's false only if no point within `radius` of this one has a distance that's under `margin`.
+pub fn Figure.may_come_near(self, point: Point, radius: F64, margin: F64) -> Bool {
+  if @outline is not :oval { return @distance(point) < radius + margin }
+  Figure { ..self, half: @grown_half(margin) }.distance(point) < radius
+}
+
 // The corners of an upright box that holds every point whose distance is under `margin`.
 pub fn Figure.bounds(self, margin: F64) -> (Point, Point) {
   outward = @inward.inverse()
   (along, across) = (outward.factor.x.abs(), outward.factor.y.abs())
-  half = @half + margin / @scale
+  half = @grown_half(margin)
   reach = Point(half.x * along + half.y * across, half.x * across + half.y * along)
   (outward.offset - reach, outward.offset + reach)
 }

@@ -28,3 +28,10 @@ test "a placed figure's distances grow with it, and its bounds hold it" (x: i8, 
   is_held = low.x <= point.x <= high.x and low.y <= point.y <= high.y
   expect is_held or placed.distance(point) >= 10.0
 }
+
+test "a flat oval is found beyond its tip, where its distance falls short" {
+  (rug, point) = (oval(0, 0, 350, 22), Point(600, 60))
+  expect rug.distance(point) < 70.0 and rug.bounds(70.0).1.x >= point.x
+  expect rug.may_come_near(Point(600, 0), 60.0, 70.0)
+  expect not rug.may_come_near(Point(0, 160), 60.0, 70.0)
+}
