@@ -107,9 +107,18 @@ fn Flight.stride(self) -> Point { Point(-@shrink.ln(), F64(@turn).to_radians()) 
 
 // What logarithms are multiplied by. The spiral has no seam if `twist` is a whole number.
 pub fn Flight.lean(self, twist: F64) -> Point {
+  notch = twist.floor()
+  @lean_at(notch) + (@lean_at(notch + 1.0) - @lean_at(notch)) * (twist - notch)
+}
+
+fn Flight.lean_at(self, notch: F64) -> Point {
   // Whole turns make no difference to the picture, and leaving them out bends it least.
   shortest_stride = @stride().exp().ln()
-  Point(1.0, 0.0) + shortest_stride * twist / Point(0.0, tau)
+  lean = Point(1.0, 0.0) + shortest_stride * notch / Point(0.0, tau)
+
+  // A walk around the screen goes `lean.x` times around the room, in whole degrees. If the laps'
+  // turns cancel all of that, the arms would be straight or wind backward, so it goes once more.
+  if lean.x < 0.5 / 360.0 { lean + Point(1.0, 0.0) } else { lean }
 }
 
 // What's seen at a point of the screen, which is measured as the starting room is at phase 0. The

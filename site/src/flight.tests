@@ -1,5 +1,5 @@
 import ./piece { Pose }
-import ./rings { Hanging, Plan, Ring }
+import ./rings { Degrees, Hanging, Plan, Ring, Travel }
 import ./samples { frame_of, house_of, linked }
 
 // The study shows the parlor, which shows the study.
@@ -109,6 +109,86 @@ test "a walk around the spiral passes each room once for each twist" (twist: Twi
     i => see(flight, Point.polar(200.0, F64(i).to_radians()), 0.0, F64(twist)).room,
   )
   expect List.filled_by(360, i => rooms[i] != rooms[i + 1]).count(it => it) == 2 * twist.abs()
+}
+
+fn walk_clockwise(ring: Ring, twist: Int) -> Travel {
+  flight = ring.flight()
+  circle = List.filled_by(25, i => Point.polar(150.0, F64(15 * i).to_radians()))
+  ring.travel(circle.map(it => see(flight, flight.vanishing_point + it, 0.3, F64(twist))))
+}
+
+// An arm keeps to one depth. So if it's deeper both clockwise and toward the middle, the arms wind
+// clockwise on their way out, as the coil on the dial does. That's "to the right", and gives 1.
+fn winding(ring: Ring, twist: Int) -> Int {
+  flight = ring.flight()
+  spoke = [Point(150, 0), Point(149, 0)]
+  inward = ring.travel(spoke.map(it => see(flight, flight.vanishing_point + it, 0.3, F64(twist))))
+  both = inward.laps * walk_clockwise(ring, twist).laps
+  if both > 1e-7 { 1 } else if both < -1e-7 { -1 } else { 0 }
+}
+
+test "the spiral has as many arms as the dial says, and they wind its way" (
+  plan: Plan,
+  twist: Twist,
+) {
+  ring = Ring(plan, each(1..=6))
+  expect walk_clockwise(ring, twist).laps.is_near(F64(twist), 1e-6)
+  expect winding(ring, twist) == twist.clamp(-1, 1)
+}
+
+fn ring_turning(turn: Degrees, length: Int) -> Ring {
+  Ring(Plan { hangings: [Hanging { size: 42, turn }; 6] }, length)
+}
+
+test "a lap that turns far against the dial can't straighten or reverse the spiral" {
+  ring = ring_turning(each(-90, -75, -60, 60, 75, 90), 2)
+  expect [-3, -2, -1, 1, 2, 3].map(twist => winding(ring, twist)) == [-1, -1, -1, 1, 1, 1]
+}
+
+// How far around the room a walk goes, if it goes once around the screen.
+fn degrees_walked(turn: Degrees, length: Int, twist: Int) -> Int {
+  walk_clockwise(ring_turning(turn, length), twist).degrees.round().to_int_clamped()
+}
+
+// Each arm adds a lap's turn, without any whole turns, which would only bend the picture more.
+test degrees_walked {
+  0, 1, 3     => 360
+  30, 1, 0    => 360
+  30, 1, 2    => 420
+  30, 1, -2   => 300
+  90, 4, 1    => 360
+  130, 3, 2   => 420
+  110, 3, 2   => 300
+  -125, 6, -3 => 450
+  119, 1, -3  => 3
+  120, 1, -3  => 360
+  90, 2, -3   => 180
+}
+
+test "a pixel's step leads to what the next pixel sees" (plan: Plan, twist: Twist, x: i8, y: i8) {
+  flight = Ring(plan, each(1..=6)).flight()
+  point = flight.vanishing_point + on_screen(x, y)
+  nudge = on_screen(x, y).length() / 1e5
+  here = see(flight, point, 0.3, F64(twist))
+  beside = see(flight, point + Point(nudge, 0), 0.3, F64(twist))
+  if beside.room == here.room {
+    expect ((beside.point - here.point) / (here.step * nudge) - Point(1, 0)).length() < 0.001
+  }
+}
+
+test "a twist leaves the floor below the vanishing point where it is" (plan: Plan, twist: Twist) {
+  ring = Ring(plan, each(1..=6))
+  flight = ring.flight()
+  floor = flight.vanishing_point + Point(0, 260)
+  travel = ring.travel([0.0, F64(twist)].map(it => see(flight, floor, 0.0, it)))
+  expect travel.laps.abs() < 1e-6 and travel.degrees.abs() < 1e-4
+}
+
+test "the picture bends smoothly as the dial turns" (plan: Plan) {
+  flight = Ring(plan, each(1..=6)).flight()
+  for i in -150..150 {
+    expect (flight.lean(F64(i + 1) / 50.0) - flight.lean(F64(i) / 50.0)).length() < 0.05
+  }
 }
 
 test "ticks divide a lap evenly" {
