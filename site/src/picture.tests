@@ -3,7 +3,7 @@ import ./art/drawing { Drawing }
 import ./design { Twist }
 import ./piece { Kind, Piece, Pose }
 import ./rings { Plan, Ring }
-import ./samples { frame_of, house_of, linked }
+import ./samples { difference, frame_of, house_of, linked }
 
 fn busy_house() -> House {
   house_of([
@@ -17,11 +17,6 @@ fn busy_house() -> House {
 
 fn zoom_at(tick: Int, twist: F64) -> Shot {
   Shot { subject: :zoom(Instant { tick, ticks_per_lap: 100, twist }), width: 120, height: 90 }
-}
-
-// How many levels two pictures differ by, on average.
-fn difference(a: [u8], b: [u8]) -> F64 {
-  F64(List.filled_by(a.size, i => (Int(a[i]) - Int(b[i])).abs()).sum()) / F64(a.size)
 }
 
 // Leaves out the edges, where a frame is just going out of sight as a lap ends.

@@ -1,4 +1,4 @@
-// Houses for the tests of several files.
+// Houses and helpers for the tests of several files.
 import ./house { House, Theme }
 import ./piece { Piece, Pose }
 
@@ -20,4 +20,9 @@ pub fn house_of(rooms: [List<Piece>]) -> House {
 // Each list has the rooms that one room's frames show.
 pub fn linked(rooms: [List<Int>]) -> House {
   house_of(rooms.map(shown => shown.map(room => frame_of(room))))
+}
+
+// How many levels two pictures differ by, on average.
+pub fn difference(a: [u8], b: [u8]) -> F64 {
+  F64(List.filled_by(a.size, i => (Int(a[i]) - Int(b[i])).abs()).sum()) / F64(a.size)
 }

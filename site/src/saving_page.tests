@@ -1,10 +1,11 @@
-import test_tabs { becomes_true, css, wait }
+import test_tabs { BrowserTab, becomes_true, css, wait }
 import ./design { Design }
 import ./examples { three_rooms }
 import ./film
-import ./gif/encoding
+import ./gif/reader { Gif, decompressed }
 import ./picture { Instant, Shot, Subject, paint }
 import ./png_reader { pixels_of }
+import ./samples { difference }
 import ./visitor { open_flying, open_stopped, shows }
 
 with test_tabs
@@ -39,20 +40,51 @@ test "the zoom holds its moment while the dialog is open, and Cancel saves nothi
   expect tab.downloads().is_empty() and tab.texts(css(".counter")) != moment
 }
 
+fn saved_gif(tab: BrowserTab, width: Int, height: Int) -> Gif {
+  tab.click("Save")
+  tab.click("{width} × {height}")
+  expect becomes_true(10s, () => tab.is_visible("Saved room-inside-itself.gif."))
+  gif = Gif(tab.downloads()[0].body)
+  expect (gif.width, gif.height) == (width, height) and gif.loops_forever
+  gif
+}
+
+fn painted(instant: Instant, width: Int, height: Int) -> List<u8> {
+  paint(three_rooms(), Shot { subject: :zoom(instant), width, height }, 0, height)
+}
+
 test "a lap is saved as a GIF that has each of its frames once, in order" {
   set_time_limit(120s)
   tab = open_stopped()
   tab.type("Lap", "2")
   tab.type("Picture shape", "Wide 16:9")
-  tab.click("Save")
-  tab.click("320 × 180")
-  expect becomes_true(10s, () => tab.is_visible("Saved room-inside-itself.gif."))
+  tab.press_in(css("[role=slider]"), "right")
+  gif = saved_gif(tab, 320, 180)
+  expect gif.frames.map(frame => frame.hundredths) == [4; 50]
 
-  design = Design { house: three_rooms(), seconds: 2, format: :wide }
-  palette = film.palette_for(design)
-  var expected = encoding.header(320, 180, palette.colors)
-  for tick in 0..50 { expected.extend(film.frame(design, 320, palette, tick)) }
-  expect tab.downloads()[0].body == expected + [0x3b]
+  palette = film.palette_for(Design { house: three_rooms(), twist: 1, seconds: 2, format: :wide })
+  expect gif.colors == palette.colors
+  for tick, frame in gif.frames {
+    expected = painted(Instant { tick, ticks_per_lap: 50, twist: 1.0 }, 320, 180)
+    expect decompressed(frame.packed) == palette.indexes(expected, 320)
+    expect difference(expected, gif.pixels(tick)) < 3.0
+  }
+}
+
+test "each larger GIF shows what the screen does, a second into the lap" {
+  set_time_limit(120s)
+  (width, height) = each((270, 480), (405, 720))
+  tab = open_stopped()
+  tab.type("Lap", "3")
+  tab.type("Picture shape", "Tall 9:16")
+  tab.press_in(css("[role=slider]"), "left")
+  tab.type("Moment", "60")
+  instant = Instant { tick: 60, ticks_per_lap: 180, twist: -1.0 }
+  expect shows(tab, "The endless zoom", three_rooms(), :zoom(instant))
+
+  gif = saved_gif(tab, width, height)
+  expect gif.frames.map(frame => frame.hundredths) == [4; 75]
+  expect difference(painted(instant, width, height), gif.pixels(25)) < 3.0
 }
 
 test "with no loop, only a still is offered" {
