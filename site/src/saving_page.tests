@@ -28,6 +28,27 @@ test "a moment is saved as a large PNG in the chosen shape" {
     == paint(three_rooms(), Shot { subject: moment, width: 1080, height: 1920 }, 0, 1920)
 }
 
+test "each larger still has the size on its button, and is painted from top to bottom" {
+  set_time_limit(300s)
+  (width, height) = each((3840, 2880), (7680, 5760))
+  tab = open_stopped()
+  tab.type("Moment", "400")
+  tab.press_in(css("[role=slider]"), "left")
+  tab.click("Save")
+  tab.click("{width} × {height}")
+  expect becomes_true(10s, () => tab.is_visible("Saved room-inside-itself.png."))
+  [file] = tab.downloads() else panic("there should be one file")
+  expect file.body.be32(16) == width and file.body.be32(20) == height
+
+  pixels = pixels_of(file.body)
+  moment = Subject.zoom(Instant { tick: 400, ticks_per_lap: 540, twist: -1.0 })
+  for i in 0..=24 {
+    y = (height - 1) * i / 24
+    expect pixels[4 * width * y..4 * width * (y + 1)]
+      == paint(three_rooms(), Shot { subject: moment, width, height }, y, y + 1)
+  }
+}
+
 test "the zoom holds its moment while the dialog is open, and Cancel saves nothing" {
   tab = open_flying()
   tab.click("Save")
