@@ -27,11 +27,16 @@ pub fn open_stopped() -> BrowserTab {
 
 pub fn route(tab: BrowserTab) -> List<Text> { tab.texts(css(".route > *")) }
 
+pub fn canvas_size(tab: BrowserTab, canvas: Str) -> (Int, Int) {
+  [width, height] = ["width", "height"].map(name => tab.attribute(canvas, name)?.to_int() else 0)
+    else panic("there are two")
+  (width, height)
+}
+
 // Whether a canvas has the picture that the rules paint, at twenty points spread over it.
 pub fn canvas_shows(tab: BrowserTab, canvas: Str, house: House, subject: Subject) -> Bool {
   wait(100ms)
-  [width, height] = ["width", "height"].map(name => tab.attribute(canvas, name)?.to_int() else 0)
-    else panic("there are two")
+  (width, height) = canvas_size(tab, canvas)
   for row in 1..=4 {
     y = height * row / 5
     bytes = paint(house, Shot { subject, width, height }, y, y + 1)

@@ -10,6 +10,9 @@ import ../picture { Shot, Subject }
 // A band is worth a worker of its own only if it has about this many pixels.
 const pixels_per_band = 20_000
 
+// A canvas on the screen has at most this many pixels each way.
+const longest_side = 4096
+
 // A worker's script couldn't be loaded.
 pub data CannotPaint {}
 
@@ -42,13 +45,29 @@ fn show(canvas: HTMLCanvasElement, house: House, shot: Shot) {
   for band in bands { pen.put_image_data(band.pixels, 0, band.top) }
 }
 
-fn scaled(length: Int, scale: F64) -> Int { (F64(length) * scale).round().to_int_clamped(1, 4096) }
+// A picture that would be too large loses pixels both ways, so that it keeps its shape.
+fn scaled(size: (Int, Int), wanted_scale: F64) -> (Int, Int) {
+  scale = min(wanted_scale, F64(longest_side) / F64(max(size.0, size.1)))
+  (whole_pixels(F64(size.0) * scale), whole_pixels(F64(size.1) * scale))
+}
+
+fn whole_pixels(length: F64) -> Int { length.round().to_int_clamped(1, longest_side) }
+
+// Pictures are painted again when this changes, as it may if the window moves to another screen.
+var screen_scale = window.device_pixel_ratio
+
+task follow_screen {
+  loop {
+    _ = await window.match_media("(resolution: {@screen_scale}dppx)").next_change()
+    @screen_scale = window.device_pixel_ratio
+  }
+}
 
 // A canvas that keeps up with a house. If it falls behind, it skips to the latest picture.
 pub view Picture(house: House, subject: Subject, label: Str, is_moving: Bool = false) {
   var size = (0, 0)
   var has_failed = false
-  live wanted = (house, subject, is_moving, @size)
+  live wanted = (house, subject, is_moving, @size, @screen_scale)
 
   fn keep_painted(canvas: HTMLCanvasElement) {
     ResizeObserver(_ => @size = (canvas.client_width, canvas.client_height)).observe(canvas)
@@ -57,7 +76,8 @@ pub view Picture(house: House, subject: Subject, label: Str, is_moving: Bool = f
     loop {
       painted = @wanted
       scale = if is_moving { moving_scale } else { window.device_pixel_ratio }
-      shot = Shot { subject, width: scaled(@size.0, scale), height: scaled(@size.1, scale) }
+      (width, height) = scaled(@size, scale)
+      shot = Shot { subject, width, height }
       began = Clock.monotonic()
       @has_failed = {
         await show(canvas, house, shot)
