@@ -70,6 +70,15 @@ test "the zoom's first frame is the starting room" {
   expect difference(room, paint(busy_house(), zoom_at(30, 0.0), 0, 90)) > 10.0
 }
 
+test "in any loop, the frames that the camera goes through are the ones that are painted" (
+  plan: Plan,
+) {
+  house = Ring(plan, 1 + plan.seed % 6).house
+  shot = Shot { ..zoom_at(0, 0.0), width: 32, height: 24 }
+  room = paint(house, Shot { ..shot, subject: :room(house.start) }, 1, 23)
+  expect difference(room, paint(house, shot, 1, 23)) < 0.001
+}
+
 test "with no way back, the camera stays in the starting room" {
   house = linked([[1], [1]])
   room = paint(house, Shot { subject: :room(0), width: 120, height: 90 }, 0, 90)
@@ -110,21 +119,62 @@ fn plain_color(house: House, drawings: [Drawing], room: Int, point: Point, pixel
   color
 }
 
+fn plain_row(house: House, drawings: [Drawing], shot: Shot, y: Int) -> List<u8> {
+  camera = Camera(house, shot)
+  var row = List<u8>()
+  for x in 0..shot.width {
+    sight = camera.sight(x, y, 1)
+    color = plain_color(house, drawings, sight.room, sight.point, sight.step.length())
+    row.extend([level(color.red), level(color.green), level(color.blue), 255])
+  }
+
+  row
+}
+
 test "the picture matches a slow model that twists each pixel by itself" {
   house = busy_house()
   drawings = [draw_room(house.rooms[0], 0, 0), draw_room(house.rooms[1], 1, 1)]
   shot = Shot { ..zoom_at(40, each(0.0, 1.0, -3.0)), width: 640, height: 480 }
-  camera = Camera(house, shot)
   y = each(30, 195, 400)
-  var expected = List<u8>()
-  for x in 0..640 {
-    sight = camera.sight(x, y, 1)
-    color = plain_color(house, drawings, sight.room, sight.point, sight.step.length())
-    expected.extend([level(color.red), level(color.green), level(color.blue), 255])
-  }
 
   // A straight run moves an edge by a small part of a pixel.
-  expect difference(paint(house, shot, y, y + 1), expected) < 0.2
+  expect difference(paint(house, shot, y, y + 1), plain_row(house, drawings, shot, y)) < 0.2
+}
+
+// Each room has just one frame, so no pixel straddles two.
+fn six_bare_rooms(pose: Pose) -> (House, List<Drawing>) {
+  house = house_of(List.filled_by(6, room => List.filled(1, frame_of((room + 1) % 6, pose))))
+  (house, List.filled_by(6, room => draw_room(house.rooms[room], room, 0)))
+}
+
+test "the steepest spiral matches the slow model" {
+  (house, drawings) = six_bare_rooms(Pose { size: 10 })
+  shot = Shot { ..zoom_at(40, 3.0), width: 640, height: 480 }
+  y = each(30, 195, 400)
+  expect difference(paint(house, shot, y, y + 1), plain_row(house, drawings, shot, y)) < 0.2
+}
+
+test "rooms of only a few pixels match the slow model, to within one level" {
+  (house, drawings) = six_bare_rooms(Pose { size: each(30, 55, 80) })
+  side = each(1, 2, 3, 5, 9)
+  shot = Shot { subject: :room(4), width: side, height: side }
+  y = side / 2
+  painted = paint(house, shot, y, y + 1)
+  for i, expected in plain_row(house, drawings, shot, y) {
+    expect (Int(painted[i]) - Int(expected)).abs() <= 1
+  }
+}
+
+test "a mirror shows the room that it hangs in, the other way round" {
+  // The parlor has the dark attic on its right, which a mirror of half size shows at x = -110.
+  parlor: List<Piece> = [
+    frame_of(2, Pose { x: 220, y: 30, size: 20 }),
+    Piece(:mirror, Pose { size: 50 }),
+  ]
+  shot = Shot { subject: :room(1), width: 80, height: 60 }
+  row = paint(house_of([[], parlor, []]), shot, 29, 30)
+  (left_red, right_red) = (row[4 * 29], row[4 * 50])
+  expect left_red < 120 and right_red > 180
 }
 
 test "a room full of the largest frames is painted, though it holds more rooms than could be listed" {
