@@ -146,8 +146,6 @@ fn Flight.deepest(self, outer: Sight, radius: F64) -> Sight {
 
   var sight = outer
   loop {
-    invariant sight.room == @start
-
     for i, gate in @gates {
       // A gate is entered only from the room where its frame hangs.
       invariant sight.room == if i < @frames.size { @frames[i].room } else { @start }

@@ -79,11 +79,13 @@ fn Grid.add(edit self, position: Int, shape: Shape) {
   half_diagonal = @cell_size * 0.71
   (low, high) = shape.figure.bounds(margin)
   for row in @row_of(low)..=@row_of(high) {
+    // Only the cells change, so what a shape reaches stays the same.
     invariant identical(self, Grid { ..old self, cells: @cells })
     invariant has_gained(old @cells, @cells, position, row * @columns)
     invariant @lists(position, shape, row * @columns)
 
     for column in @column_of(low)..=@column_of(high) {
+      // The same holds partway along a row.
       invariant identical(self, Grid { ..old self, cells: @cells })
       invariant has_gained(old @cells, @cells, position, row * @columns + column)
       invariant @lists(position, shape, row * @columns + column)

@@ -63,7 +63,10 @@ fn Shape.placed(self, placement: Similarity) -> Shape {
 
 // It's false only if the shape misses every pixel of this width within `radius` of the point.
 pub fn Shape.may_touch(self, point: Point, radius: F64, pixel: F64) -> Bool {
-  if @trim is :inside(figure) and not figure.may_come_near(point, radius, pixel / 2.0) { return false }
+  if @trim is :inside(figure) and not figure.may_come_near(point, radius, pixel / 2.0) {
+    return false
+  }
+
   @figure.may_come_near(point, radius, max(pixel, @blur) / 2.0)
 }
 

@@ -2,7 +2,14 @@
 import cursor/low_bits
 
 pub data Frame { hundredths: Int, packed: List<u8> }
-pub data Gif { width: Int, height: Int, colors: List<u8>, loops_forever: Bool = false, frames: List<Frame> = [] }
+
+pub data Gif {
+  width: Int,
+  height: Int,
+  colors: List<u8>,
+  loops_forever: Bool = false,
+  frames: List<Frame> = [],
+}
 
 fn number_at(bytes: [u8], at: Int) -> Int { bytes.le16(at) else panic("the file is cut short") }
 
