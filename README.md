@@ -29,31 +29,60 @@ that showed it.
 The proofs cover calls that return. That painting always ends, and doesn't panic, is only tested.
 
 **The zoom follows only frames that lead back to its starting room, and says so if there are none.**
-It's proved that the chosen frames lead from the starting room back to it, through no room twice,
-and that none are chosen only if no way back exists (loops.stet, flight.stet). That the camera goes
-through those frames, and what the page says about them, is only tested.
+These are proved (loops.stet, flight.stet, picture.stet, house.stet):
+
+- The chosen frames lead from the starting room back to it, through no room twice. The zoom stays
+  in the starting room, with none chosen, only if no way back exists.
+- The camera's gates are those very frames, in order, and it's never in a room that's off the loop.
+- A room's order of painting has each piece once, with the zoom's frame in front.
+
+Where the camera is within a room is only tested, against a plain model, in generated loops of one
+to six rooms that start in any room. That the frames are painted where the camera finds them, and
+what the page says about them, is only tested too.
 
 **The frame after the last is exactly the first.** It's proved that any frame of the animation and
-the one a lap later are the same, byte for byte (picture.stet). That holds because time is counted
-in whole frames, which wrap around. That there's no jump at the wrap is only tested, by flying the
-camera a full lap without wrapping, in generated houses and at each twist.
+the one a lap later are the same, byte for byte (picture.stet). It's also proved that each frame
+moves the camera's clock on by an equal share of the lap, to within rounding, and that the last
+share completes it (flight.stet). Turning that clock into a view takes logarithms, and is only
+tested: in those generated loops and at each twist, a full lap arrives where it began, and each
+step goes equally far down, including the one from the last frame to the first.
 
-**Nesting stops only when a room is smaller than a pixel.** There's no limit on depth. It's proved
-that a pixel is followed inward until its room's diagonal is less than the pixel's width, or it
-meets no more pictures, or what's in front hides over 99.9% of it (scene.stet). Finding the shapes
-near a pixel, and working out its width and color, is only tested, partly against a slow model. A
-pixel that straddles several pictures goes into the one that it sees most of, and takes the wall
-colors of the others. While the zoom moves, a busy device paints fewer, larger pixels. A paused or
-saved picture has them all, up to 4,096 a side on the screen.
+**Nesting stops only when a room is smaller than a pixel.** There's no limit on depth. These are
+proved, one room at a time (scene.stet, grid.stet):
+
+- Until a room's diagonal is less than a pixel's width, the pixel is offered every shape that's
+  close to it, from front to back.
+- It stops in such a room only if, at each close picture that it touches, what's in front of that
+  picture hides over 99.9% of the pixel.
+- Otherwise it goes on into a picture that it touches.
+
+The geometry is only tested: that a shape which touches a pixel counts as close, at any width of
+pixel, and how much of the pixel it covers. So are a pixel's width and color, partly against a slow
+model. A pixel that straddles several pictures goes into the one that it sees most of, and takes the
+wall colors of the others.
 
 It's also proved that no frame shows a room that's missing, and that a piece's size and position
 are always within the limits that are worked out for it. That those limits keep its corners inside
 the room is only tested.
 
-These are only tested: that a whole twist has no seam, the figures in the caption, editing, Undo,
-keeping the work, and the saved files. The page tests compare the canvases, and all of a saved PNG
-and GIF, with what the rules paint. A seam does show while the dial is between two notches, so the
-dial always settles on one, and only whole twists are saved.
+**These rules are only tested:**
+
+- **The spiral.** A whole twist has no seam, and has as many arms as the dial says. To the right,
+  they wind clockwise on their way out. A lap's whole turns don't bend it, and the rest of its turn
+  tightens or loosens it, but never reverses it. A seam does show while the dial is between two
+  notches, so the dial always settles on one, and only whole twists are saved.
+- **Sharpness.** While the zoom moves, a busy device paints fewer, larger pixels. A paused picture
+  has all of its screen's, up to 4,096 on its longer side.
+- **Stills.** Each of the three sizes is saved and read back. The smallest is compared with what the
+  rules paint at every pixel, and the others in 25 rows from the first to the last.
+- **GIFs.** Each of the three sizes is saved and read back, and loops at the lap's length. Every
+  frame of the smallest, and one of each other, is compared with what the rules paint for that time.
+- **The page.** The figures in the caption, editing, Undo and keeping the work. Its canvases are
+  compared with what the rules paint, at twenty points each.
+
+**An open question.** If a lap turns more than 180°, and the dial is turned the same way, the rooms
+still spread outward, but their furniture circles or slides in along the arms. Should a twisted
+camera leave out a lap's whole turns, as the spiral does? For now it turns as the caption says.
 
 ## How it's made
 
