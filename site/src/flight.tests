@@ -145,6 +145,18 @@ test "a lap that turns far against the dial can't straighten or reverse the spir
   expect [-3, -2, -1, 1, 2, 3].map(twist => winding(ring, twist)) == [-1, -1, -1, 1, 1, 1]
 }
 
+// How fast what's seen here moves away from the vanishing point, in e-fold growths for each lap.
+fn outward_speed(flight: Flight, twist: Int) -> F64 {
+  (offset, moment) = (Point(151.3, 20.7), 1e-7)
+  now = see(flight, flight.vanishing_point + offset, 0.3, F64(twist))
+  next = see(flight, flight.vanishing_point + offset, 0.3 + moment, F64(twist))
+  ((now.point - next.point) / now.step / offset).x / moment
+}
+
+test "a lap of 200 degrees still flies forward when the dial is turned its way" {
+  expect outward_speed(ring_turning(100, 2).flight(), each(0, 1, 2, 3)) > 0.1
+}
+
 // How far around the room a walk goes, if it goes once around the screen.
 fn degrees_walked(turn: Degrees, length: Int, twist: Int) -> Int {
   walk_clockwise(ring_turning(turn, length), twist).degrees.round().to_int_clamped()
