@@ -157,6 +157,11 @@ test "a lap of 200 degrees still flies forward when the dial is turned its way" 
   expect outward_speed(ring_turning(100, 2).flight(), each(0, 1, 2, 3)) > 0.1
 }
 
+test "things come toward the viewer in any loop, at any twist" (plan: Plan) {
+  flight = Ring(plan, each(1..=6)).flight()
+  for twist in -3..=3 { expect outward_speed(flight, twist) > 0.01 }
+}
+
 // How far around the room a walk goes, if it goes once around the screen.
 fn degrees_walked(turn: Degrees, length: Int, twist: Int) -> Int {
   walk_clockwise(ring_turning(turn, length), twist).degrees.round().to_int_clamped()
