@@ -68,8 +68,8 @@ the room is only tested.
 **These rules are only tested:**
 
 - **The spiral.** A whole twist has no seam, and has as many arms as the dial says. To the right,
-  they wind clockwise on their way out. A lap's whole turns don't bend it, and the rest of its turn
-  tightens or loosens it, but never reverses it. A seam does show while the dial is between two
+  they wind clockwise on their way out. A lap's turn tightens or loosens it, but never reverses it,
+  and things always move outward as the camera flies. A seam does show while the dial is between two
   notches, so the dial always settles on one, and only whole twists are saved.
 - **Sharpness.** While the zoom moves, a busy device paints fewer, larger pixels. A paused picture
   has all of its screen's, up to 4,096 on its longer side.
@@ -79,10 +79,6 @@ the room is only tested.
   frame of the smallest, and one of each other, is compared with what the rules paint for that time.
 - **The page.** The figures in the caption, editing, Undo and keeping the work. Its canvases are
   compared with what the rules paint, at twenty points each.
-
-**An open question.** If a lap turns more than 180°, and the dial is turned the same way, the rooms
-still spread outward, but their furniture circles or slides in along the arms. Should a twisted
-camera leave out a lap's whole turns, as the spiral does? For now it turns as the caption says.
 
 ## How it's made
 

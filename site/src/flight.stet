@@ -8,7 +8,7 @@ import math { tau }
 import ./house { House, Place }
 import ./loops
 import ./piece { room_half_height, room_half_width }
-import ./plane { Point, Similarity }
+import ./plane { Point, Similarity, least_turn }
 
 // A twist leaves this offset where it is, so the floor stays at the bottom of the picture.
 const twist_pivot = Point(0.0, 260.0)
@@ -107,18 +107,30 @@ fn Flight.stride(self) -> Point { Point(-@shrink.ln(), F64(@turn).to_radians()) 
 
 // What logarithms are multiplied by. The spiral has no seam if `twist` is a whole number.
 pub fn Flight.lean(self, twist: F64) -> Point {
-  notch = twist.floor()
-  @lean_at(notch) + (@lean_at(notch + 1.0) - @lean_at(notch)) * (twist - notch)
+  notch = twist.floor().to_int() else panic("a twist is a small number")
+  @lean_at(notch) + (@lean_at(notch + 1) - @lean_at(notch)) * (twist - F64(notch))
 }
 
-fn Flight.lean_at(self, notch: F64) -> Point {
-  // Whole turns make no difference to the picture, and leaving them out bends it least.
-  shortest_stride = @stride().exp().ln()
-  lean = Point(1.0, 0.0) + shortest_stride * notch / Point(0.0, tau)
+fn Flight.lean_at(self, arms: Int) -> Point {
+  Point(F64(sweep(@turn, arms)) / 360.0, @shrink.ln() * F64(arms) / tau)
+}
 
-  // A walk around the screen goes `lean.x` times around the room, in whole degrees. If the laps'
-  // turns cancel all of that, the arms would be straight or wind backward, so it goes once more.
-  if lean.x < 0.5 / 360.0 { lean + Point(1.0, 0.0) } else { lean }
+// How many degrees around the room a walk goes, if it goes once around the screen. On its way it
+// takes a stride for each arm, and so picks up a lap's `turn` that many times.
+fn sweep(turn: Int, arms: Int) -> Int {
+  claim if arms == 0 { result == 360 }
+
+  // Apart from those strides it makes whole circles, or there would be a seam.
+  claim (result - arms * turn) % 360 == 0
+
+  // Things move outward in proportion to those circles. With none, the zoom would stall.
+  claim result - arms * turn >= 360
+
+  // Leaving out a lap's whole turns bends the picture less, but mustn't take any circles away.
+  degrees = 360 + max(arms * least_turn(turn), arms * turn)
+
+  // If the laps' turns cancel all of the walk, the arms would be straight or wind backward.
+  if degrees <= 0 { degrees + 360 } else { degrees }
 }
 
 // What's seen at a point of the screen, which is measured as the starting room is at phase 0. The

@@ -167,16 +167,20 @@ fn degrees_walked(turn: Degrees, length: Int, twist: Int) -> Int {
   walk_clockwise(ring_turning(turn, length), twist).degrees.round().to_int_clamped()
 }
 
-// Each arm adds a lap's turn, without any whole turns, which would only bend the picture more.
+// Each arm adds a lap's turn, without any whole turns that go against the dial.
 test degrees_walked {
   0, 1, 3     => 360
   30, 1, 0    => 360
   30, 1, 2    => 420
   30, 1, -2   => 300
-  90, 4, 1    => 360
-  130, 3, 2   => 420
-  110, 3, 2   => 300
-  -125, 6, -3 => 450
+  90, 4, 1    => 720
+  90, 4, -1   => 360
+  130, 3, 2   => 1140
+  130, 3, -2  => 300
+  110, 3, 2   => 1020
+  110, 3, -2  => 420
+  -125, 6, -3 => 2610
+  -125, 6, 3  => 270
   119, 1, -3  => 3
   120, 1, -3  => 360
   90, 2, -3   => 180
@@ -203,8 +207,8 @@ test "a twist leaves the floor below the vanishing point where it is" (plan: Pla
 
 test "the picture bends smoothly as the dial turns" (plan: Plan) {
   flight = Ring(plan, each(1..=6)).flight()
-  for i in -150..150 {
-    expect (flight.lean(F64(i + 1) / 50.0) - flight.lean(F64(i) / 50.0)).length() < 0.05
+  for i in -225..225 {
+    expect (flight.lean(F64(i + 1) / 75.0) - flight.lean(F64(i) / 75.0)).length() < 0.05
   }
 }
 

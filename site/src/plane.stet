@@ -40,3 +40,12 @@ pub fn Similarity.inverse(self) -> Similarity {
 
 // The one point that a shrinking map leaves where it is.
 pub fn Similarity.fixed_point(self) -> Point { @offset / (Point(1.0, 0.0) - @factor) }
+
+// The least turn that ends up where this one does. A half turn keeps its direction.
+pub fn least_turn(degrees: Int) -> Int {
+  claim -180 <= result <= 180 and (degrees - result) % 360 == 0
+  claim if -180 <= degrees <= 180 { result == degrees }
+
+  rest = degrees % 360
+  if rest.abs() > 180 { rest - 360 * rest.sign() } else { rest }
+}
