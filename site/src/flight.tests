@@ -186,6 +186,18 @@ test degrees_walked {
   90, 2, -3   => 180
 }
 
+// How far around an arm goes between a pixel from the vanishing point and the edge of the screen.
+fn degrees_wound(ring: Ring, twist: Int) -> F64 {
+  flight = ring.flight()
+  spoke = List.filled_by(61, i => Point(400.0.pow(1.0 - F64(i) / 60.0), 0))
+  inward = ring.travel(spoke.map(it => see(flight, flight.vanishing_point + it, 0.3, F64(twist))))
+  360.0 * inward.laps / F64(twist.abs())
+}
+
+test "a lap of 179 degrees makes a spiral at 2 to the left, and not spokes" {
+  expect degrees_wound(ring_turning(179, 1), -2) > 180.0
+}
+
 test "a pixel's step leads to what the next pixel sees" (plan: Plan, twist: Twist, x: i8, y: i8) {
   flight = Ring(plan, each(1..=6)).flight()
   point = flight.vanishing_point + on_screen(x, y)
