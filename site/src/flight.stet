@@ -126,6 +126,9 @@ fn sweep(turn: Int, arms: Int) -> Int {
   // Things move outward in proportion to those circles. With none, the zoom would stall.
   claim result - arms * turn >= 360
 
+  // The arms wind in proportion to the result, so at least half as far as if no frame were turned.
+  claim result >= 180
+
   // Leaving out a lap's whole turns bends the picture less, but mustn't take any circles away.
   degrees = 360 + max(arms * least_turn(turn), arms * turn)
 
