@@ -132,8 +132,8 @@ fn sweep(turn: Int, arms: Int) -> Int {
   // Leaving out a lap's whole turns bends the picture less, but mustn't take any circles away.
   degrees = 360 + max(arms * least_turn(turn), arms * turn)
 
-  // If the laps' turns cancel all of the walk, the arms would be straight or wind backward.
-  if degrees <= 0 { degrees + 360 } else { degrees }
+  // If the laps' turns cancel most of the walk, it goes around again.
+  if degrees < 180 { 180 + (degrees - 180).floor_mod(360) } else { degrees }
 }
 
 // What's seen at a point of the screen, which is measured as the starting room is at phase 0. The

@@ -181,7 +181,9 @@ test degrees_walked {
   110, 3, -2  => 420
   -125, 6, -3 => 2610
   -125, 6, 3  => 270
-  119, 1, -3  => 3
+  60, 1, -3   => 180
+  61, 1, -3   => 537
+  119, 1, -3  => 363
   120, 1, -3  => 360
   90, 2, -3   => 180
 }
