@@ -75,6 +75,13 @@ test "a pixel that grazes one picture still goes into the one behind" {
   expect color_across(room, 150.0, 1.0) == blue.toward(green, 0.25)
 }
 
+test "a pixel that straddles two pictures sees the rooms in both" {
+  var room = nested_room()
+  upside_down = Similarity { factor: Point(-2, 0) }
+  room.open(box(150, -50, 250, 50), Opening { room: 0, inward: upside_down })
+  expect color_across(room, 150.0, 1.0) == blue.toward(red, 0.5)
+}
+
 // The proofs stop at what's close to a pixel, and this covers the geometry that decides that.
 test "every shape that touches a pixel is found, however wide the pixel" (theme: Theme, seed: u16) {
   var rng = random.new(seed), pieces = List<Piece>()
