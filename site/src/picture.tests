@@ -1,3 +1,4 @@
+import random
 import ./art/color { Color }
 import ./art/drawing { Drawing }
 import ./design { Twist }
@@ -161,6 +162,26 @@ test "rooms of only a few pixels match the slow model, to within one level" {
   y = side / 2
   painted = paint(house, shot, y, y + 1)
   for i, expected in plain_row(house, drawings, shot, y) {
+    expect (Int(painted[i]) - Int(expected)).abs() <= 1
+  }
+}
+
+test "distant rooms with several pictures match the slow model, to within one level" (seed: u16) {
+  var rng = random.new(seed), rooms = List.filled(3, List<Piece>())
+  for i in 0..9 {
+    (x, y) = (rng.below(401) - 200, rng.below(301) - 150)
+    pose = Pose { x, y, size: 10 + rng.below(41), turn: rng.below(361) - 180 }
+
+    // The slow model enters even hidden pictures, so only the one mirror makes a cycle.
+    rooms[i % 2].push(if i == 8 { Piece(:mirror, pose) } else { frame_of(i % 2 + 1, pose) })
+  }
+
+  house = house_of(rooms)
+  drawings = List.filled_by(3, room => draw_room(house.rooms[room], room, none))
+  side = 3 + rng.below(10)
+  shot = Shot { subject: :room(0), width: side, height: side }
+  painted = paint(house, shot, side / 2, side / 2 + 1)
+  for i, expected in plain_row(house, drawings, shot, side / 2) {
     expect (Int(painted[i]) - Int(expected)).abs() <= 1
   }
 }

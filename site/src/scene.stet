@@ -156,6 +156,16 @@ fn cross(rooms: [Interior], ray: Ray, edit ink: Ink) -> Ray? {
     rooms[ray.room].leads_to(ray, old ink.clear, next, ink.clear)
   }
 
+  // The pixel goes into every picture that it touches, unless what's in front hides that one.
+  claim ray.pixel > 1000.0 or every position, shape in rooms[ray.room].shapes {
+    if shape.opening is some(opening)
+        and rooms[ray.room].is_close(shape, ray)
+        and is_seen_through(shape, ray) {
+      rooms[ray.room].hides(position, ray, old ink.clear)
+        or identical(result, some(ray.through(opening)))
+    }
+  }
+
   room = rooms[ray.room]
   var best: Glimpse? = none
   near = room.near(ray)
