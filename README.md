@@ -52,14 +52,12 @@ proved, one room at a time (scene.stet, grid.stet):
 
 - Until a room's diagonal is less than a pixel's width, the pixel is offered every shape that's
   close to it, from front to back.
-- It stops in such a room only if, at each close picture that it touches, what's in front of that
-  picture hides over 99.9% of the pixel.
-- Otherwise it goes on into a picture that it touches.
+- In such a room it goes into every close picture that it touches, unless what's in front of that
+  picture leaves it under 0.1% of the pixel.
 
 The geometry is only tested: that a shape which touches a pixel counts as close, at any width of
-pixel, and how much of the pixel it covers. So are a pixel's width and color, partly against a slow
-model. A pixel that straddles several pictures goes into the one that it sees most of, and takes the
-wall colors of the others.
+pixel, and how much of the pixel it covers. So are a pixel's width, and how the colors that it finds
+are added up, partly against a slow model.
 
 It's also proved that no frame shows a room that's missing, and that a piece's size and position
 are always within the limits that are worked out for it. That those limits keep its corners inside

@@ -30,10 +30,23 @@ test "a room forty frames deep is drawn if the pixel is small enough to see it" 
   expect color_across(nested_room(), 300.0 * depth, depth) == blue
 }
 
+// Each room is nothing but a picture of the next at half size, and its tone is as red as it's deep.
+fn corridor() -> List<Interior> {
+  List.filled_by(12, depth => {
+    var room = Drawing()
+    inward = Similarity { factor: Point(2, 0) }
+    room.open(box(-999, -999, 999, 999), Opening { room: depth + 1, inward })
+    Interior(room, Color { red: F64(depth) })
+  })
+}
+
+// How wide a pixel is in the room of the corridor where it stops.
+fn last_width(rooms: [Interior], pixel: F64) -> F64 {
+  pixel * 2.0.pow(color_seen(rooms, Ray { room: 0, point: Point {}, pixel }).red)
+}
+
 test "nesting stops at the first room that's smaller than a pixel" {
-  var ink = Ink {}
-  rooms = [Interior(nested_room(), green)]
-  expect follow(rooms, Ray { room: 0, point: Point {}, pixel: 1.0 }, edit ink).pixel == 1024.0
+  expect last_width(corridor(), 1.0) == 1024.0
 }
 
 test "a room that's smaller than a pixel is just its tone" {
@@ -41,12 +54,11 @@ test "a room that's smaller than a pixel is just its tone" {
 }
 
 test "a room that's no smaller than a pixel is painted, and its picture is entered" {
-  rooms = [Interior(nested_room(), green)]
+  (deep, painted) = (corridor(), [Interior(nested_room(), green)])
   for pixel in 1..=1000 {
-    var ink = Ink {}
-    ray = Ray { room: 0, point: Point {}, pixel: F64(pixel) }
-    expect 1000.0 < follow(rooms, ray, edit ink).pixel <= 2000.0
-    expect color_seen(rooms, Ray { ..ray, point: Point(300, 0) }).blue > 100.0
+    expect 1000.0 < last_width(deep, F64(pixel)) <= 2000.0
+    ray = Ray { room: 0, point: Point(300, 0), pixel: F64(pixel) }
+    expect color_seen(painted, ray).blue > 100.0
   }
 }
 
