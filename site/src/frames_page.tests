@@ -71,3 +71,11 @@ test "a piece stays selected as it's sent back, restyled and resized" {
     .posed(Pose { ..bookcase.pose, size: 70 }))
   expect shows(tab, "The open room", house, :room(0))
 }
+
+test "a frame that leads back by way of an earlier room isn't said to have no way back" {
+  tab = open_stopped()
+  tab.click(role(:tab, "Attic"))
+  tab.click(role(:button, "Frame showing Parlor"))
+  expect tab.texts(css(".note"))
+    == ["This frame leads back to Study, but the zoom would pass a room twice."]
+}
