@@ -40,7 +40,14 @@ pub fn find_loop(house: House) -> List<Place>? {
 // What the zoom makes of a frame. One that's `passed_over` would be taken if it came first.
 pub type Standing = taken | passed_over | no_way_back | not_reached | empty
 
+spec fn starts_a_way_back(house: House, frame: Place) -> Bool {
+  shown = house.shown_at(frame) else return false
+  shown == house.start or any frames: List<Place> { leads_back(house, shown, frames) }
+}
+
 pub fn standing_of(house: House, frame: Place) -> Standing {
+  claim if result == :no_way_back { not starts_a_way_back(house, frame) }
+
   if house.shown_at(frame) is none { return :empty }
   route = find_loop(house) else []
   if route.has(frame) { return :taken }
