@@ -38,6 +38,7 @@ pub fn standing(house: House, frame: Standing) -> Text {
   match frame {
     :taken => "The zoom flies through this frame, so it stays in front."
     :passed_over => "This frame leads back to {start} too."
+    :doubles_back => "This frame leads back to {start}, but the zoom would pass a room twice."
     :no_way_back => "This frame is no step on a way back to {start}."
     :not_reached => "The zoom from {start} doesn't come through this room."
     :empty => "This frame is empty. Choose a room for it to show."

@@ -26,19 +26,33 @@ pub fn find_loop(house: House) -> List<Place>? {
     every frames: List<Place> { not leads_back(house, house.start, frames) }
   }
 
+  way_back_from(house, house.start)
+}
+
+fn way_back_from(house: House, room: Int) -> List<Place>? {
+  proved require 0 <= room < house.rooms.size
+  claim if result is some(frames) {
+    leads_back(house, room, frames) and has_no_room_twice(frames)
+  }
+
+  claim if result is none {
+    every frames: List<Place> { not leads_back(house, room, frames) }
+  }
+
   var seen = Set<Int>()
-  found = way_back(house, house.start, edit seen)
+  found = way_back(house, room, edit seen)
   if found is none {
-    prove every frames: List<Place> { not leads_back(house, house.start, frames) } by {
-      no_way_out(house, seen, house.start, frames)
+    prove every frames: List<Place> { not leads_back(house, room, frames) } by {
+      no_way_out(house, seen, room, frames)
     }
   }
 
   found
 }
 
-// What the zoom makes of a frame. One that's `passed_over` would be taken if it came first.
-pub type Standing = taken | passed_over | no_way_back | not_reached | empty
+// What the zoom makes of a frame. One that's `passed_over` would be taken if it came first. One
+// that `doubles_back` leads back only through a room that the zoom has been in already.
+pub type Standing = taken | passed_over | doubles_back | no_way_back | not_reached | empty
 
 spec fn starts_a_way_back(house: House, frame: Place) -> Bool {
   shown = house.shown_at(frame) else return false
@@ -47,16 +61,18 @@ spec fn starts_a_way_back(house: House, frame: Place) -> Bool {
 
 pub fn standing_of(house: House, frame: Place) -> Standing {
   claim if result == :no_way_back { not starts_a_way_back(house, frame) }
+  claim if result is :passed_over | :doubles_back { starts_a_way_back(house, frame) }
 
-  if house.shown_at(frame) is none { return :empty }
+  shown = house.shown_at(frame) else return :empty
   route = find_loop(house) else []
   if route.has(frame) { return :taken }
   if frame.room != house.start and route.all(it => it.room != frame.room) { return :not_reached }
+  if shown != house.start and way_back_from(house, shown) is none { return :no_way_back }
 
   var reordered = copy house
   reordered.reorder(frame, 0)
   other_route = find_loop(reordered) else []
-  if other_route.has(Place { ..frame, piece: 0 }) { :passed_over } else { :no_way_back }
+  if other_route.has(Place { ..frame, piece: 0 }) { :passed_over } else { :doubles_back }
 }
 
 // A depth-first search, which enters no room that has been seen.

@@ -30,5 +30,5 @@ test "each frame knows why it's taken or not" {
   house = linked([[2, 1, 0], [1, 0], [2]])
   places = [(0, 0), (0, 1), (0, 2), (1, 0), (2, 0)]
   expect places.map(((room, piece)) => standing_of(house, Place { room, piece }))
-    == [:no_way_back, :taken, :passed_over, :no_way_back, :not_reached]
+    == [:no_way_back, :taken, :passed_over, :doubles_back, :not_reached]
 }
