@@ -20,3 +20,7 @@ test "a drag moves, resizes or turns a piece by as much as the pointer did" {
 test "a turn snaps to a right angle when it's close" {
   expect [-4, -3, 3, 4, 88, 272].map(snapped) == [-4, 0, 0, 4, 90, -90]
 }
+
+test "a frame that's dragged clockwise to upside down is still turned clockwise" {
+  expect dragged(start, :turn, Point(200, 0), Point(200, 16)).turn == 180
+}
