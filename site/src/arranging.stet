@@ -54,6 +54,9 @@ pub fn dragged(pose: Pose, grip: Grip, from: Point, to: Point) -> Pose {
 fn whole(number: F64) -> Int { number.round().to_int_clamped(-9999, 9999) }
 
 fn snapped(degrees: Int) -> Int {
+  // The camera turns as the frames do, so a turn mustn't become another that only looks the same.
+  claim if -180 <= degrees <= 180 { (result - degrees).abs() <= snap_degrees }
+
   square = (degrees + 45).floor_div(90) * 90
   turn = if (degrees - square).abs() <= snap_degrees { square } else { degrees }
   (turn + 180).floor_mod(360) - 180
