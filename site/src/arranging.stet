@@ -1,7 +1,7 @@
 // Where new pieces go, and what a drag does to a piece.
 import ./house { Room }
 import ./piece { Kind, Piece, Pose, floor_line }
-import ./plane { Point }
+import ./plane { Point, least_turn }
 
 // Within this many degrees of a right angle, a piece that's being turned snaps to it.
 const snap_degrees = 3
@@ -58,6 +58,5 @@ fn snapped(degrees: Int) -> Int {
   claim if -180 <= degrees <= 180 { (result - degrees).abs() <= snap_degrees }
 
   square = (degrees + 45).floor_div(90) * 90
-  turn = if (degrees - square).abs() <= snap_degrees { square } else { degrees }
-  (turn + 180).floor_mod(360) - 180
+  least_turn(if (degrees - square).abs() <= snap_degrees { square } else { degrees })
 }
