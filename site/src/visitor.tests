@@ -1,5 +1,7 @@
 // Helpers for the page tests.
+import json
 import test_tabs { BrowserTab, TestColor, css, open_blank_tab, role, wait }
+import ./design { Design }
 import ./house { House }
 import ./picture { Instant, Shot, Subject, paint }
 
@@ -26,6 +28,10 @@ pub fn open_stopped() -> BrowserTab {
 }
 
 pub fn route(tab: BrowserTab) -> List<Text> { tab.texts(css(".route > *")) }
+
+pub fn kept_design(tab: BrowserTab) -> Design? {
+  json.try_decode<Design>(try tab.stored(:local, "design"))
+}
 
 pub fn canvas_size(tab: BrowserTab, canvas: Str) -> (Int, Int) {
   [width, height] = ["width", "height"].map(name => tab.attribute(canvas, name)?.to_int() else 0)
