@@ -9,7 +9,8 @@ It's written in Stet, whose pages are experimental, and it has been tried only i
 ## Using it
 
 - **Furnish.** Open a room, and add pieces from the buttons below it. Drag one, or move it with the
-  arrow keys. Its square handle resizes it, and the one on top turns it.
+  arrow keys. Its square handle resizes it, and the one on top turns it. Tab selects each piece in
+  turn, and Enter goes to its settings.
 - **Link.** Click a frame, and choose the room that it shows, which may be the one that it hangs in.
 - **Fly.** The caption gives the loop, and how much one lap shrinks and turns. If a room has several
   frames that lead back, select the one you want and press "Fly through this one".

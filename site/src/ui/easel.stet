@@ -5,6 +5,7 @@ import ../house { Place }
 import ../piece { Piece, Pose, room_half_height, room_half_width }
 import ../plane { Point }
 import ./furnishing
+import ./inspector
 import ./painter { Picture }
 import ./studio
 
@@ -97,7 +98,11 @@ view Target(piece: Piece, position: Int) {
     tabindex="0"
     aria-label={captions.piece_name(studio.house, piece)}
     on.focus={studio.select(position)}
-    on.keydown.enter={studio.select(position)}
+    on.keydown.space.prevent={studio.select(position)}
+    on.keydown.enter={
+      studio.select(position)
+      inspector.take_focus()
+    }
     on.pointerdown={
       studio.select(position)
       @gripped = :move

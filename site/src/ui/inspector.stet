@@ -8,8 +8,11 @@ import ./furnishing
 import ./studio
 import ./tool { Tool }
 
+// Tab can't get here from a piece without selecting all those that are in front of it.
+pub fn take_focus() { Window.focus("inspector") }
+
 pub view Inspector(piece: Piece, place: Place) {
-  <div class="settings" role="group" aria-label="The selected piece">
+  <div id="inspector" class="settings" role="group" aria-label="The selected piece" tabindex="-1">
     <header>
       <h2>{piece.kind.label}</h2>
       <button class="small" on.click={furnishing.change(it => it.styled((it.style + 1) % 4))}>

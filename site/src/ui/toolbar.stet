@@ -93,6 +93,7 @@ view Help() {
       "Each frame shows a room. When some frames lead from the starting room back to it, the zoom flies through them forever."
     </p>
     <p>"The twist dial joins each room to the ones inside it, as a spiral."</p>
+    <p>"Tab selects each piece in turn. The arrow keys move it, and Enter goes to its settings."</p>
     <shortcuts.Sheet commands={commands.filter(it => it.keys != "backspace")}/>
   </menus.Popover>
 }
