@@ -28,6 +28,15 @@ test "starting afresh can be undone" {
   expect tab.count(role(:tab)) == 4
 }
 
+test "picking an example and leaving doesn't lose someone's own rooms" {
+  tab = open_stopped()
+  tab.type("Name", "Den")
+  tab.click("Start from")
+  tab.click("Head over heels")
+  tab.reload()
+  expect tab.texts(role(:tab)) == ["Den", "Parlor", "Attic"]
+}
+
 test "two tabs take turns without losing each other's work" {
   (first, second) = (open_stopped(), open_stopped())
   first.type("Name", "Den")
