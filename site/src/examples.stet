@@ -21,6 +21,9 @@ pub fn Example.design(self) -> Design {
   }
 }
 
+// Whether there's nothing in this design that "Start from" couldn't bring back.
+pub fn is_example(design: Design) -> Bool { Example.all.any(it => it.design() == design) }
+
 fn at(kind: Kind, x: Int, y: Int, size: Int, style: Style = 0, turn: Int = 0) -> Piece {
   Piece(kind, Pose { x, y, size, turn }, style: style)
 }

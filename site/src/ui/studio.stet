@@ -1,8 +1,9 @@
 // The design that's being worked on, its history, and the part of it that's selected.
 import storage
 import extra/undo
+import widgets/dialog
 import ../design { Design }
-import ../examples { Example }
+import ../examples { Example, is_example }
 import ../flight { Flight }
 import ../house { Place }
 
@@ -87,6 +88,11 @@ pub fn step_forward() {
 }
 
 pub fn start_from(example: Example) {
+  // An example never takes the place of someone's own work unless they've agreed.
+  claim before update(_) {
+    last is_example(_) returned true or last dialog.confirm returned true
+  }
+
   open(0)
   change(it => it = example.design())
 }
