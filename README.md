@@ -17,8 +17,9 @@ It's written in Stet, whose pages are experimental, and it has been tried only i
 - **Twist.** Turn the dial, for up to three spirals either way.
 - **Save.** The zoom holds its moment while you choose a size.
 
-"Start from" has other houses and an empty room, and Help lists the keys. Your work is kept in the
-browser. Undo takes back a change, until the page is reloaded or another tab changes the house.
+"Start from" has other houses and an empty room, and asks before one replaces your own. Help lists
+the keys. Your work is kept in the browser. Undo takes back up to 200 changes, until the page is
+reloaded or another tab changes the house. Each press of an arrow key counts as one.
 
 A house has up to six rooms, of 24 pieces each. A mirror shows its own room in reverse, but the zoom
 goes only through frames. The frame that it goes through is drawn in front of everything else, since

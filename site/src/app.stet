@@ -1,6 +1,7 @@
 // A page for furnishing rooms whose pictures show one another, and flying down them forever.
 import site
 import extra/panes/divider { Divider }
+import widgets/dialog { ConfirmDialog }
 import widgets/toasts { ToastList }
 import widgets/tooltips { Tooltips }
 import ./ui/stage { Stage }
@@ -33,6 +34,7 @@ view Page() {
       />
       <Workshop/>
     </main>
+    <ConfirmDialog/>
     <ToastList/>
     <Tooltips/>
   </div>

@@ -1,7 +1,8 @@
 import test_tabs { css, role }
+import ./design { Design }
 import ./examples { Example }
 import ./picture { Instant }
-import ./visitor { open_stopped, route, shows }
+import ./visitor { kept_design, open_stopped, route, shows }
 
 with test_tabs
 
@@ -22,8 +23,8 @@ test "starting afresh can be undone" {
   tab.click("Add lamp")
   tab.click("Start from")
   tab.click("An empty room")
+  tab.click("Replace them")
   expect route(tab)[0] == "No frames lead back to Sunroom." and tab.count(css(".target")) == 0
-  expect tab.is_visible("Undo brings back your own rooms.")
   tab.click("Undo")
   expect tab.count(role(:tab)) == 4
 }
@@ -35,6 +36,31 @@ test "picking an example and leaving doesn't lose someone's own rooms" {
   tab.click("Head over heels")
   tab.reload()
   expect tab.texts(role(:tab)) == ["Den", "Parlor", "Attic"]
+}
+
+test "one example follows another with no question" {
+  tab = open_stopped()
+  for example in Example.all.reversed() {
+    tab.click("Start from")
+    tab.click(example.label)
+    expect kept_design(tab) == example.design()
+  }
+}
+
+test "work on any part of a design is kept, unless its maker agrees to replace it" {
+  tab = open_stopped()
+  match each("house", "twist", "seconds", "format") {
+    "house" => tab.click("Add cat")
+    "twist" => tab.press_in(css("[role=slider]"), "left")
+    "seconds" => tab.type("Lap", "5")
+    else => tab.type("Picture shape", "Square")
+  }
+
+  own = kept_design(tab) else panic("a change is saved at once")
+  tab.click("Start from")
+  tab.click("An empty room")
+  if each(true, false) { tab.click("Keep them") } else { tab.press("escape") }
+  expect kept_design(tab) == own and tab.is_focused("Start from")
 }
 
 test "two tabs take turns without losing each other's work" {

@@ -87,10 +87,18 @@ pub fn step_forward() {
   update(it => @history.redo(edit it))
 }
 
+// Only one design is kept, so this asks before it replaces someone's own work.
 pub fn start_from(example: Example) {
-  // An example never takes the place of someone's own work unless they've agreed.
-  claim before update(_) {
-    last is_example(_) returned true or last dialog.confirm returned true
+  if not is_example(@current) {
+    is_agreed = await dialog.confirm(
+      "Replace your own rooms?",
+      detail: "Undo can bring them back, but not once you close or reload this page.",
+      accept: "Replace them",
+      decline: "Keep them",
+      is_destructive: true,
+    )
+
+    if not is_agreed { return }
   }
 
   open(0)

@@ -35,12 +35,6 @@ pub fn press_key(event: KeyEvent) {
   }
 }
 
-fn start_from(example: Example) {
-  was_own_work = Example.all.all(other => other.design().house != studio.house)
-  studio.start_from(example)
-  if was_own_work { toasts.show("Undo brings back your own rooms.") }
-}
-
 task report_unreadable {
   run while studio.was_unreadable
 
@@ -70,7 +64,7 @@ pub view Toolbar() {
     <menus.Menu class="ghost">
       view label() { "Start from" <Icon name={icons.chevron_down}/> }
       for example in Example.all {
-        <menus.MenuItem on.click={start_from(example)}>{example.label}</menus.MenuItem>
+        <menus.MenuItem on.click={await studio.start_from(example)}>{example.label}</menus.MenuItem>
       }
     </menus.Menu>
     <button class="primary" on.click={playback.set_saving(true)}>
