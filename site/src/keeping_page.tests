@@ -17,6 +17,12 @@ test "the work is still there after a reload, even a name that's half typed" {
   expect shows(tab, "The endless zoom", Example.one_room.design().house, :zoom(instant))
 }
 
+test "the work is kept in the area that outlasts a crash of the browser" {
+  tab = open_stopped()
+  tab.type("Name", "Den")
+  expect tab.stored(:unsent, "design") is some(text) and text.contains("Den")
+}
+
 test "starting afresh can be undone" {
   tab = open_stopped()
   tab.click("New room")
