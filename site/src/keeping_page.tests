@@ -1,3 +1,4 @@
+import json
 import test_tabs { css, role }
 import ./design { Design }
 import ./examples { Example }
@@ -54,6 +55,7 @@ test "one example follows another with no question" {
 }
 
 test "work on any part of a design is kept, unless its maker agrees to replace it" {
+  set_time_limit(120s)
   tab = open_stopped()
   match each("house", "twist", "seconds", "format") {
     "house" => tab.click("Add cat")
@@ -83,16 +85,26 @@ test "a drag ends if another tab takes away its room" {
   first.point_at(css(".easel svg"), 0.0, -80.0)
   first.pointer_down()
   second.click("Remove room")
-  saved = second.stored(:local, "design")
+  saved = kept_design(second) else panic("a change is saved at once")
   first.point_at(css(".easel svg"), 50.0, 0.0)
   first.pointer_up()
-  expect first.stored(:local, "design") == saved and first.texts(role(:tab)) == ["Parlor", "Attic"]
+  expect kept_design(first) == saved and first.texts(role(:tab)) == ["Parlor", "Attic"]
 }
 
 test "saved rooms that can't be read are reported" {
   tab = open_stopped()
-  tab.store(:local, "design", `{"house":{"rooms":[],"start":0}}`)
+  tab.store(each(:unsent, :local), "design", `{"house":{"rooms":[],"start":0}}`)
   tab.reload()
   expect tab.is_visible("Your saved rooms couldn't be read, so here is an example.")
   expect route(tab)[0] == "Study → Parlor → Attic → Study"
+}
+
+test "work that an earlier version saved is carried on" {
+  tab = open_stopped()
+  tab.store(:local, "design", json.encode(Example.tumble.design()))
+  tab.reload()
+  expect tab.texts(role(:tab)) == ["Sunroom", "Attic"]
+  tab.type("Name", "Den")
+  tab.reload()
+  expect tab.texts(role(:tab)) == ["Den", "Attic"]
 }

@@ -30,7 +30,7 @@ pub fn open_stopped() -> BrowserTab {
 pub fn route(tab: BrowserTab) -> List<Text> { tab.texts(css(".route > *")) }
 
 pub fn kept_design(tab: BrowserTab) -> Design? {
-  json.try_decode<Design>(try tab.stored(:local, "design"))
+  json.try_decode<Design>(try tab.stored(:unsent, "design"))
 }
 
 pub fn canvas_size(tab: BrowserTab, canvas: Str) -> (Int, Int) {
