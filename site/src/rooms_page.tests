@@ -70,3 +70,16 @@ test "a house stops at six rooms, and undoing the open one opens another" {
   tab.click("Undo")
   expect tab.value("Name") == "Sunroom"
 }
+
+test "the route's arrows point the right way among names that read from right to left" {
+  tab = open_stopped()
+  for (room, name) in [("Study", "חדר"), ("Parlor", "סלון"), ("Attic", "גג")] {
+    tab.click(role(:tab, room))
+    tab.type("Name", name)
+  }
+
+  [second, third] = ["סלון", "גג"].map(
+    name => tab.bounding_box(css(".route :not(:has(*))", showing: name)).x
+  ) else panic("there are two")
+  expect route(tab)[0] == "חדר → סלון → גג → חדר" and second < third
+}
