@@ -4,9 +4,9 @@ import ./house { House }
 import ./loops { Standing }
 import ./piece { Piece }
 
-pub fn route(house: House, flight: Flight) -> Text {
+pub fn route(house: House, flight: Flight) -> List<Text> {
   rooms = flight.frames.map(frame => frame.room) + [house.start]
-  rooms.map(room => house.rooms[room].title()).join(" → ")
+  rooms.map(room => house.rooms[room].title())
 }
 
 pub fn lap(flight: Flight) -> Text {

@@ -40,7 +40,13 @@ pub view Stage() {
 view Route() {
   <p class="route" role="status">
     if studio.flight is some(flight) {
-      <strong>{captions.route(studio.house, flight)}</strong>
+      <strong>
+        for i, title in captions.route(studio.house, flight) key i {
+          if i > 0 { " → " }
+          // Without this tag, names that read from right to left would swap places.
+          <bdi>{title}</bdi>
+        }
+      </strong>
       <span>{captions.lap(flight)}</span>
     } else {
       <strong>"No frames lead back to {studio.house.rooms[studio.house.start].title()}."</strong>
