@@ -6,6 +6,18 @@ seamless spiral. Save any moment as a PNG up to 7,680 pixels long, or a whole la
 It's written in Stet, whose pages are experimental, and it has been tried only in Chromium.
 `stet run --watch` serves it, and `stet release` writes it to site/dist/.
 
+## Open questions
+
+- **Should a twisted camera still make a lap's whole turns?** It does, as the caption says. So if a
+  lap turns over 180° the dial's way, the spiral is tight, and after several turns it spins more
+  than it advances. Leaving them out would be calmer, but the picture would jump as the dial left 0.
+- **Should the page keep several houses?** It keeps one, and can't export it. A house that has been
+  replaced, or a room that has been removed, lasts only as long as Undo does.
+- **Should the zoom go through mirrors, or past furniture?** It does neither. Nor are there buttons
+  to put one frame in front of another, since their order also chooses the loop.
+- **Must a wall of frames play smoothly?** A room that's covered in 24 pictures of itself takes some
+  80 times as long to paint as the first example.
+
 ## Using it
 
 - **Furnish.** Open a room, and add pieces from the buttons below it. Drag one, or move it with the
@@ -37,6 +49,7 @@ These are proved (loops.stet, flight.stet, picture.stet, house.stet):
   in the starting room, with none chosen, only if no way back exists.
 - The camera's gates are those very frames, in order, and it's never in a room that's off the loop.
 - A room's order of painting has each piece once, with the zoom's frame in front.
+- A selected frame is judged to have no way back only if it has none.
 
 Where the camera is within a room is only tested, against a plain model, in generated loops of one
 to six rooms that start in any room. That the frames are painted where the camera finds them, and
@@ -47,7 +60,8 @@ the one a lap later are the same, byte for byte (picture.stet). It's also proved
 moves the camera's clock on by an equal share of the lap, to within rounding, and that the last
 share completes it (flight.stet). Turning that clock into a view takes logarithms, and is only
 tested: in those generated loops and at each twist, a full lap arrives where it began, and each
-step goes equally far down, including the one from the last frame to the first.
+step goes equally far down, including the one from the last frame to the first. That the page's
+counter and a GIF's frames come round at the end of the lap is only tested too.
 
 **Nesting stops only when a room is smaller than a pixel.** There's no limit on depth. These are
 proved, one room at a time (scene.stet, grid.stet):
@@ -68,17 +82,19 @@ the room is only tested.
 **These rules are only tested:**
 
 - **The spiral.** A whole twist has no seam, and has as many arms as the dial says. To the right,
-  they wind clockwise on their way out. A lap's turn tightens or loosens it, but never reverses it,
-  and things always move outward as the camera flies. A seam does show while the dial is between two
-  notches, so the dial always settles on one, and only whole twists are saved.
+  they wind clockwise on their way out. A lap's turn tightens it, or loosens it by half at most,
+  and things always move outward as the camera flies. Only the count of degrees behind this is
+  proved (flight.stet). A seam does show while the dial is between two notches, so the dial always
+  settles on one, and only whole twists are saved.
 - **Sharpness.** While the zoom moves, a busy device paints fewer, larger pixels. A paused picture
   has all of its screen's, up to 4,096 on its longer side.
 - **Stills.** Each of the three sizes is saved and read back. The smallest is compared with what the
   rules paint at every pixel, and the others in 25 rows from the first to the last.
 - **GIFs.** Each of the three sizes is saved and read back, and loops at the lap's length. Every
   frame of the smallest, and one of each other, is compared with what the rules paint for that time.
-- **The page.** The figures in the caption, editing, Undo and keeping the work. Its canvases are
-  compared with what the rules paint, at twenty points each.
+- **The page.** The figures in the caption, editing by pointer and by keyboard, Undo and keeping the
+  work. Its canvases are compared with what the rules paint, at twenty points each. That the work
+  outlasts a killed browser has only been tried by hand.
 
 ## How it's made
 
