@@ -1,22 +1,11 @@
 # The Room Inside Itself
 
 Furnish a few rooms whose pictures show one another, and get an endless zoom that twists into a
-seamless spiral. Save any moment as a PNG up to 7,680 pixels long, or a whole lap as a looping GIF.
+seamless spiral. Save any moment as a PNG up to 7,680 pixels long, or a whole lap as a looping GIF
+or as numbered PNGs for a video editor.
 
 It's written in Stet, whose pages are experimental, and it has been tried only in Chromium.
 `stet run --watch` serves it, and `stet release` writes it to site/dist/.
-
-## Open questions
-
-- **Should a twisted camera still make a lap's whole turns?** It does, as the caption says. So if a
-  lap turns over 180° the dial's way, the spiral is tight, and after several turns it spins more
-  than it advances. Leaving them out would be calmer, but the picture would jump as the dial left 0.
-- **Should the page keep several houses?** It keeps one, and can't export it. A house that has been
-  replaced, or a room that has been removed, lasts only as long as Undo does.
-- **Should the zoom go through mirrors, or past furniture?** It does neither. Nor are there buttons
-  to put one frame in front of another, since their order also chooses the loop.
-- **Must a wall of frames play smoothly?** A room that's covered in 24 pictures of itself takes some
-  80 times as long to paint as the first example.
 
 ## Using it
 
@@ -27,16 +16,51 @@ It's written in Stet, whose pages are experimental, and it has been tried only i
 - **Fly.** The caption gives the loop, and how much one lap shrinks and turns. If a room has several
   frames that lead back, select the one you want and press "Fly through this one".
 - **Twist.** Turn the dial, for up to three spirals either way.
+- **Time.** Beside Lap, choose 24, 25, 30, 50 or 60 frames a second. The counter, the Moment slider,
+  the step keys and stills go by those frames, and GIFs stay at 25. Any change of rate, even by
+  Undo, moves to the last frame at or before the one that was showing.
 - **Save.** The zoom holds its moment while you choose a size.
 
 "Start from" has other houses and an empty room, and asks before one replaces your own. Help lists
-the keys. Your work is kept in the browser. Undo takes back up to 200 changes, until the page is
-reloaded or another tab changes the house. Each press of an arrow key counts as one.
+the keys. Your work is kept in the browser, with its rate and blur. Examples and older work have 60
+frames a second, without blur. Undo takes back up to 200 changes, until the page is reloaded or
+another tab changes the house. Each press of an arrow key counts as one.
 
-A house has up to six rooms, of 24 pieces each. A mirror shows its own room in reverse, but the zoom
-goes only through frames. The frame that it goes through is drawn in front of everything else, since
-anything over the vanishing point would grow to fill the screen. Removing a room empties the frames
-that showed it.
+The frame that the zoom goes through is drawn in front of everything else, since anything over the
+vanishing point would grow to fill the screen. Removing a room empties the frames that showed it.
+
+### Taking a lap to a video editor
+
+- **Numbered pictures.** Save offers each frame of the lap as a PNG, from lap-0001.png on, at 1280,
+  1920 or 3840 on the longer side. Each has the pixels of that frame's still, and all are of the
+  design as it was when you began.
+- **Motion blur** makes each one the average of eight sharp pictures, taken 1/32, 3/32, 5/32 and
+  7/32 of a frame before and after it. The screen, stills and GIFs stay sharp.
+- **Parts.** They come in ZIPs of at most 500,000,000 bytes, from room-inside-itself-part-01.zip on.
+  Each opens by itself, and is saved as soon as the next picture won't fit in it. If the browser
+  asks, allow several downloads, since the page can't tell when one has been blocked.
+- **Stopping.** After Cancel, Escape or a failure, the unfinished ZIP is dropped, and Save says
+  which pictures were saved. To finish later, set "From picture" to a whole number within the lap.
+  Pictures keep their numbers, but the parts are counted from 01 again.
+
+### Keeping a house in a file
+
+Every ZIP holds room-inside-itself.json, which is the whole design, and Save offers it alone too.
+"Open a house…", under "Start from", reads one back as a step of Undo, and asks before it replaces
+your own work. A file that isn't a house, has a field that the page doesn't know, or breaks any of
+the page's limits is refused before any question, and changes nothing.
+
+## Limits
+
+- A house has up to six rooms, of 24 pieces each. A room's name is one line of up to 20 characters,
+  where an emoji counts as two or more.
+- The browser keeps one house, and files keep the others.
+- The zoom goes only through frames, though a mirror shows its own room in reverse. There are no
+  buttons to put one frame in front of another.
+- A twisted camera keeps a lap's whole turns. So if a lap turns over 180° the dial's way, the spiral
+  is tight, and after several turns it spins more than it advances.
+- A wall of 24 frames needn't play smoothly. It takes some 80 times as long to paint as the first
+  example.
 
 ## The rules, and how they're checked
 
