@@ -88,12 +88,14 @@ step goes equally far down, including the one from the last frame to the first. 
 counter and a GIF's frames come round at the end of the lap is only tested too.
 
 **Nesting stops only when a room is smaller than a pixel.** There's no limit on depth. These are
-proved, one room at a time (scene.stet, grid.stet):
+proved, the first two for one room at a time (scene.stet, grid.stet):
 
 - Until a room's diagonal is less than a pixel's width, the pixel is offered every shape that's
   close to it, from front to back.
 - In such a room it goes into every close picture that it touches, unless what's in front of that
   picture leaves it under 0.1% of the pixel.
+- It enters no picture that it misses. Every room that it comes to, however deep, is reached through
+  pictures that each cover some of it.
 
 The geometry is only tested: that a shape which touches a pixel counts as close, at any width of
 pixel, and how much of the pixel it covers. So are a pixel's width, and how the colors that it finds

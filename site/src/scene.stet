@@ -118,12 +118,81 @@ spec fn Interior.is_explored(self, ray: Ray, clear: F64) -> Bool {
   }
 }
 
+// A pixel as it comes into a room, with the share of it that's still clear.
+spec data Visit { ray: Ray, share: F64 }
+
+// Whether the pixel touches a picture that takes it to `next`.
+spec fn leads_to(rooms: [Interior], from: Visit, next: Visit) -> Bool {
+  ray = from.ray
+  rooms.get(ray.room) is some(room) and any position, shape in room.shapes {
+    is_seen_through(shape, ray)
+      and shape.opening is some(opening)
+      and identical(next.ray, ray.through(opening))
+      and any front: List<Int> {
+        are_in_front(front, position)
+          and identical(
+            next.share,
+            shape.coverage(ray.point, ray.pixel) * room.clear_behind(front, ray, from.share),
+          )
+      }
+  }
+}
+
+// Whether the pixel gets to `end` through this many pictures, and touches each one of them.
+spec fn reaches(rooms: [Interior], from: Visit, end: Visit, pictures: Int) -> Bool {
+  if pictures <= 0 { return identical(from, end) }
+  any next: Visit {
+    leads_to(rooms, from, next) and reaches(rooms, next, end, pictures - 1)
+  }
+}
+
+// Unlike an Int, this has no limit.
+spec data Depth { pictures: Int }
+
+spec fn gets_to(rooms: [Interior], from: Visit, end: Visit) -> Bool {
+  any depth: Depth {
+    depth.pictures > 0 and reaches(rooms, from, end, depth.pictures)
+  }
+}
+
+proof fn gets_further(rooms: [Interior], from: Visit, next: Visit) {
+  require leads_to(rooms, from, next)
+  claim gets_to(rooms, from, next)
+  claim every end: Visit {
+    if gets_to(rooms, next, end) { gets_to(rooms, from, end) }
+  }
+
+  gets_to_depth(rooms, from, next, next, Depth { pictures: 1 })
+  prove every end: Visit {
+    every depth: Depth {
+      if depth.pictures > 0 and reaches(rooms, next, end, depth.pictures) {
+        gets_to(rooms, from, end)
+      }
+    }
+  } by {
+    gets_to_depth(rooms, from, next, end, Depth { pictures: depth.pictures + 1 })
+  }
+}
+
+proof fn gets_to_depth(rooms: [Interior], from: Visit, next: Visit, end: Visit, depth: Depth) {
+  require leads_to(rooms, from, next)
+  require depth.pictures > 0 and reaches(rooms, next, end, depth.pictures - 1)
+  claim gets_to(rooms, from, end)
+
+  prove reaches(rooms, from, end, depth.pictures)
+}
+
 // Returns the paint that this share of a pixel meets, in the ray's room and in all that are beyond.
 fn follow(rooms: [Interior], ray: Ray, share: F64) -> Color {
   require 0 <= ray.room < rooms.size
 
   // Until the room is smaller than the pixel, it goes into every picture that isn't hidden from it.
   claim if ray.pixel <= 1000.0 { rooms[ray.room].is_explored(ray, share) }
+
+  // However deep it goes, it enters no picture that it misses.
+  claim every follow(_, end, part) returned _ {
+    gets_to(rooms, Visit { ray, share }, Visit { ray: end, share: part })
+  }
 
   room = rooms[ray.room]
   if ray.pixel > room_diagonal { return room.tone * share }
@@ -139,6 +208,9 @@ fn follow(rooms: [Interior], ray: Ray, share: F64) -> Color {
     coverage = shape.coverage(ray.point, ray.pixel)
     if coverage == 0.0 { continue }
     if shape.opening is some(opening) {
+      spec next = Visit { ray: ray.through(opening), share: coverage * ink.clear }
+      prove are_in_front(near[..done], position)
+      proof gets_further(rooms, Visit { ray, share }, next)
       ink.color += follow(rooms, ray.through(opening), coverage * ink.clear)
       ink.clear *= 1.0 - coverage
     } else {
