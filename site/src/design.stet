@@ -3,12 +3,15 @@ import json { Json }
 import ./house { House }
 import ./picture { Shot, Subject }
 
-pub const ticks_per_second = 60
 pub const max_twist = 3
 
 // A twist is a whole number of spiral arms, since any other would leave a seam.
 pub type Twist = Int where -max_twist <= it <= max_twist
 pub type Seconds = Int where 2 <= it <= 20
+
+// These are in frames a second.
+pub const rates: List<Rate> = [24, 25, 30, 50, 60]
+pub type Rate = Int where it is 24 | 25 | 30 | 50 | 60
 
 pub table Format | label: Str    | across: Int | down: Int {
   classic        | "Classic 4:3" | 4           | 3
@@ -23,10 +26,10 @@ pub fn Format.pixels(self, longer_side: Int) -> (Int, Int) {
   (longer_side * @across / longer, longer_side * @down / longer)
 }
 
-pub data Design { house: House, twist: Twist = 0, seconds: Seconds = 9, format: Format = :classic }
+pub data Design { house: House, twist: Twist = 0, seconds: Seconds = 9, format: Format = :classic, rate: Rate = 60 }
 pub Design is Json
 
-pub fn Design.ticks_per_lap(self) -> Int { @seconds * ticks_per_second }
+pub fn Design.ticks_per_lap(self) -> Int { @seconds * @rate }
 
 pub fn Design.shot(self, subject: Subject, longer_side: Int) -> Shot {
   (width, height) = @format.pixels(longer_side)

@@ -103,6 +103,15 @@ pub proof fn ticks_are_even(tick: Int, next: Int, ticks_per_lap: Int) {
   }
 }
 
+// The last tick at or before this one, if the lap is cut into `new_count` ticks in place of `count`.
+pub fn recounted(tick: Int, count: Int, new_count: Int) -> Int {
+  require 0 <= tick < count and new_count > 0
+  claim 0 <= result < new_count
+  claim result * count <= tick * new_count < (result + 1) * count
+
+  tick * new_count / count
+}
+
 fn Flight.stride(self) -> Point { Point(-@shrink.ln(), F64(@turn).to_radians()) }
 
 // What logarithms are multiplied by. The spiral has no seam if `twist` is a whole number.

@@ -57,10 +57,11 @@ test "one example follows another with no question" {
 test "work on any part of a design is kept, unless its maker agrees to replace it" {
   set_time_limit(120s)
   tab = open_stopped()
-  match each("house", "twist", "seconds", "format") {
+  match each("house", "twist", "seconds", "rate", "format") {
     "house" => tab.click("Add cat")
     "twist" => tab.press_in(css("[role=slider]"), "left")
     "seconds" => tab.type("Lap", "5")
+    "rate" => tab.type("Frame rate", "24 fps")
     else => tab.type("Picture shape", "Square")
   }
 

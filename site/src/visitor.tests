@@ -29,6 +29,8 @@ pub fn open_stopped() -> BrowserTab {
 
 pub fn route(tab: BrowserTab) -> List<Text> { tab.texts(css(".route > *")) }
 
+pub fn counter(tab: BrowserTab) -> Text { tab.texts(css(".counter")).join("") }
+
 pub fn kept_design(tab: BrowserTab) -> Design? {
   json.try_decode<Design>(try tab.stored(:unsent, "design"))
 }

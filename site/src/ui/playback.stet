@@ -1,4 +1,5 @@
 // Where the zoom has got to.
+import ../flight { recounted }
 import ./studio
 
 pub fn prefers_stillness() -> Bool { Window.matches_media("(prefers-reduced-motion: reduce)") }
@@ -11,7 +12,10 @@ pub var is_saving = false
 // This is a share of the lap, so the picture stays put when the lap's length is changed.
 var progress = 0.0
 
-pub live ticks_per_lap = studio.current.ticks_per_lap()
+// These follow the design by way of a task, which needs to know the tick that was showing.
+var rate = studio.current.rate
+pub var ticks_per_lap = studio.current.ticks_per_lap()
+
 pub live tick = (@progress * F64(@ticks_per_lap)).to_int_clamped(0, @ticks_per_lap - 1)
 pub live is_flying = @is_playing and not @is_saving and studio.flight is not none
 
@@ -25,7 +29,22 @@ pub fn set_saving(is_open: Bool) { @is_saving = is_open }
 pub fn stop_at(wanted: Int) {
   if studio.flight is none { return }
   @is_playing = false
-  @progress = (F64(wanted.floor_mod(@ticks_per_lap)) + 0.001) / F64(@ticks_per_lap)
+  @progress = progress_at(wanted.floor_mod(@ticks_per_lap), @ticks_per_lap)
+}
+
+// This is just after the tick begins, so that rounding can't give the one before.
+fn progress_at(wanted: Int, count: Int) -> F64 { (F64(wanted) + 0.001) / F64(count) }
+
+// The rate may be changed by its own control, Undo, another house or another tab.
+task follow_design {
+  restart on studio.current.seconds, studio.current.rate
+
+  count = studio.current.ticks_per_lap()
+  if studio.current.rate != @rate {
+    @progress = progress_at(recounted(@tick, @ticks_per_lap, count), count)
+  }
+
+  (@rate, @ticks_per_lap) = (studio.current.rate, count)
 }
 
 task fly {

@@ -1,7 +1,7 @@
 // The zoom, with the controls for playing it.
 import icons { Icon }
 import ../captions
-import ../design { Format }
+import ../design { Format, rates }
 import ../picture { Instant }
 import ./dial { Dial }
 import ./painter { Picture }
@@ -95,6 +95,13 @@ view Filming() {
       />
       <span class="reading">"{studio.current.seconds} s"</span>
     </label>
+    <select
+      aria-label="Frame rate"
+      value={studio.current.rate}
+      on.change={studio.change(it => it.rate = value)}
+    >
+      for rate in rates { <option value={rate}>"{rate} fps"</option> }
+    </select>
     <select
       aria-label="Picture shape"
       value={studio.current.format}
