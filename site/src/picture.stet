@@ -16,14 +16,43 @@ pub data Instant { tick: Int, ticks_per_lap: Int, twist: F64 } where ticks_per_l
 // If there's no loop, the zoom just shows the starting room.
 pub type Subject = room(Int) | zoom(Instant)
 
-pub data Shot { subject: Subject, width: Int, height: Int }
+pub data Shot { subject: Subject, width: Int, height: Int, is_blurred: Bool = false }
+
+// A blurred shot is the average of sharp ones, which are taken this many parts of a tick from it.
+const blur_offsets = [-7, -5, -3, -1, 1, 3, 5, 7]
+const parts_per_tick = 32
 
 // Returns four bytes for each pixel of these rows: red, green, blue and alpha.
 pub fn paint(house: House, shot: Shot, top: Int, bottom: Int) -> List<u8> {
-  expose(house, Camera(house, shot), top, bottom)
+  camera = Camera(house, shot)
+  if shot.is_blurred and shot.subject is :zoom(instant) {
+    tick = instant.tick.floor_mod(instant.ticks_per_lap)
+    return blur(house, camera, Instant { ..instant, tick }, top, bottom)
+  }
+
+  expose(interiors(house), camera, top, bottom)
 }
 
-// The frame after the last is exactly the first, and so on for every later frame.
+fn blur(house: House, camera: Camera, instant: Instant, top: Int, bottom: Int) -> List<u8> {
+  rooms = interiors(house)
+  (middle, parts) = (instant.tick * parts_per_tick, instant.ticks_per_lap * parts_per_tick)
+  phases = blur_offsets.map(offset => phase_at(middle + offset, parts))
+  average(phases.map(phase => expose(rooms, camera.moved_to(phase), top, bottom)))
+}
+
+fn average(pictures: [List<u8>]) -> List<u8> {
+  require pictures.size == 8
+
+  // Each byte is within half a level of the true average.
+  claim result.size == pictures[0].size
+  claim every i, byte in result {
+    (8 * byte - pictures.sum(picture => Int(picture.get(i) else 0))).abs() <= 4
+  }
+
+  List.filled_by(pictures[0].size, i => u8((pictures.sum(picture => Int(picture[i])) + 4) / 8))
+}
+
+// The frame after the last is exactly the first, blurred or not, and so on for every later frame.
 pub proof fn laps_repeat(
   house: House,
   shot: Shot,
@@ -79,6 +108,11 @@ fn course_of(house: House, subject: Subject) -> Course {
   }
 }
 
+fn Camera.moved_to(self, phase: F64) -> Camera {
+  :flying(flight, _, lean) = @course else return self
+  Camera { ..self, course: :flying(flight, phase, lean) }
+}
+
 fn Camera.point_at(self, x: F64, y: Int) -> Point { @corner + Point(x, F64(y) + 0.5) * @pixel }
 
 // A twist is costly to work out, so a row is taken in runs that are treated as straight. This is
@@ -108,8 +142,7 @@ fn interiors(house: House) -> List<Interior> {
   })
 }
 
-fn expose(house: House, camera: Camera, top: Int, bottom: Int) -> List<u8> {
-  rooms = interiors(house)
+fn expose(rooms: [Interior], camera: Camera, top: Int, bottom: Int) -> List<u8> {
   var bytes = List.filled(4 * camera.width * (bottom - top), u8(255))
   for y in top..bottom {
     var x = 0

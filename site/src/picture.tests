@@ -46,7 +46,8 @@ test "a camera that really flies the whole lap sees the first frame" {
     course: :flying(flight, 1.0, flight.lean(twist)),
   }
 
-  expect difference(expose(house, camera, 0, 90), paint(house, zoom_at(0, twist), 0, 90)) < 0.001
+  expect difference(expose(interiors(house), camera, 0, 90), paint(house, zoom_at(0, twist), 0, 90))
+    < 0.001
 }
 
 test "each tick goes as far down any loop, even the one after the last" (
@@ -221,4 +222,17 @@ test "any house can be painted" (
   // With an odd size, the middle pixel can be right on the vanishing point.
   shot = Shot { ..zoom_at(tick, F64(twist) / 42.0), width: 3, height: 3 }
   expect paint(house, shot, 0, 3).chunks(4).all(pixel => pixel != [0, 0, 0, 255])
+}
+
+test "a blurred frame is the average of eight sharp ones around it, even at the ends of the lap" {
+  (tick, parts) = each(
+    (0, [1529, 1531, 1533, 1535, 1, 3, 5, 7]),
+    (47, [1497, 1499, 1501, 1503, 1505, 1507, 1509, 1511]),
+  )
+
+  subject = Subject.zoom(Instant { tick, ticks_per_lap: 48, twist: 1.0 })
+  sharp = Shot { subject, width: 160, height: 90 }
+  blurred = paint(samples.small_house(), Shot { ..sharp, is_blurred: true }, 0, 90)
+  expect samples.is_average(blurred, parts, 160, 90)
+  expect not samples.is_average(paint(samples.small_house(), sharp, 0, 90), parts, 160, 90)
 }
