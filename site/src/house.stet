@@ -5,6 +5,9 @@ import ./piece { Piece }
 pub const max_rooms = 6
 pub const max_pieces = 24
 
+// This is counted as a text field counts, in UTF-16 units.
+pub const longest_name = 20
+
 pub table Theme | label: Str | room_name: Str {
   emerald       | "Emerald"  | "Study"
   rose          | "Rose"     | "Parlor"

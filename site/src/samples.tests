@@ -26,6 +26,42 @@ pub fn linked(rooms: [List<Int>]) -> House {
 // One room, with one centered frame of 50% that shows the room itself.
 pub fn small_house() -> House { linked([[0]]) }
 
+const small_frame = `{"kind":"frame","pose":{"x":0,"y":0,"size":50,"turn":0},"style":0,"shows":0}`
+
+// The small house as it's saved, with a lap of 2 seconds at 24 frames a second.
+pub const small_file: Text = `{"house":{"rooms":[{"name":"Study","theme":"emerald","pieces":[` + small_frame + `]}],"start":0},"twist":0,"seconds":2,"format":"wide","rate":24}`
+
+fn altered(from: Str, to: Str) -> List<u8> { small_file.replace(from, to).into_bytes() }
+
+// Files that have to be refused, each after what's wrong with it.
+pub fn bad_files() -> List<(Text, List<u8>)> {
+  [
+    ("empty", []),
+    ("picture", concat([[0x89], "PNG\r\n", [0x1a], "\n"])),
+    ("half", small_file.bytes[..small_file.size / 2]),
+    ("seven rooms", altered(`"rooms":[`, `"rooms":[` + `{"name":"","theme":"rose"},`.repeat(6))),
+    ("25 pieces", altered(small_frame, "{small_frame},".repeat(24) + small_frame)),
+    ("missing room", altered(`"shows":0`, `"shows":1`)),
+    ("frame of 100", altered(`"size":50`, `"size":100`)),
+    ("twist of 4", altered(`"twist":0`, `"twist":4`)),
+    ("rate of 23", altered(`"rate":24`, `"rate":23`)),
+    ("rate of 26", altered(`"rate":24`, `"rate":26`)),
+    ("lap of 21", altered(`"seconds":2`, `"seconds":21`)),
+    ("missing start", altered(`"start":0`, `"start":1`)),
+    ("through the wall", altered(`"x":0`, `"x":173`)),
+    ("far away", altered(`"y":0`, `"y":-9223372036854775808`)),
+    ("turn of 181", altered(`"turn":0`, `"turn":181`)),
+    ("style of 4", altered(`"style":0`, `"style":4`)),
+    ("cat that shows a room", altered("frame", "cat")),
+    ("long name", altered("Study", "W".repeat(21))),
+    ("name of two lines", altered("Study", `Stu\ndy`)),
+    ("damaged field", altered("pieces", "piecez")),
+    ("field twice", altered(`"twist":0`, `"twist":0,"twist":1`)),
+    ("other JSON", `{}`.bytes),
+    ("deep JSON", "[".repeat(100_000).into_bytes()),
+  ]
+}
+
 // How many levels two pictures differ by, on average.
 pub fn difference(a: [u8], b: [u8]) -> F64 {
   F64(List.filled_by(a.size, i => (Int(a[i]) - Int(b[i])).abs()).sum()) / F64(a.size)

@@ -1,8 +1,9 @@
 import test_tabs { BrowserTab, becomes_true, css, wait }
 import ./design { Design }
-import ./examples { three_rooms }
+import ./examples { Example, three_rooms }
 import ./film
 import ./gif/reader { Gif, decompressed }
+import ./house_file
 import ./picture { Instant, Shot, Subject, paint }
 import ./png_reader { pixels_of }
 import ./samples { difference }
@@ -114,4 +115,16 @@ test "with no loop, only a still is offered" {
   tab.click("An empty room")
   tab.click("Save")
   expect tab.texts(css(".sizes button")) == ["1920 × 1440", "3840 × 2880", "7680 × 5760"]
+}
+
+test "the house is saved by itself, loop or no loop" {
+  example = each(Example.gallery, Example.empty)
+  tab = open_stopped()
+  tab.click("Start from")
+  tab.click(example.label)
+  tab.click("Save")
+  tab.click("Save the house")
+  [file] = tab.downloads() else panic("there should be one file")
+  expect file.name == "room-inside-itself.json" and house_file.read(file.body) == example.design()
+  expect tab.is_visible("Saved room-inside-itself.json.")
 }

@@ -1,4 +1,4 @@
-// Makes the files that can be saved. Each calls `report` with the share that's done.
+// Makes the files that can be saved. A slow one calls `report` with the share that's done.
 import browser
 import json
 import worker
@@ -7,10 +7,15 @@ import ../design { Design }
 import ../film
 import ../gif/encoding
 import ../house { House }
+import ../house_file
 import ../picture { Shot }
 import ./painter { CannotPaint, paint_bands, worker_count }
 
 const rows_at_once = 240
+
+pub fn saved_house(design: Design) -> File {
+  File([house_file.write(design)], house_file.name, type: "application/json")
+}
 
 pub fn still(house: House, shot: Shot, report: fn(F64)) -> File {
   canvas = OffscreenCanvas(shot.width, shot.height)

@@ -2,7 +2,7 @@
 import icons { Icon }
 import widgets/tabs
 import ../art/backdrop { wall_color }
-import ../house { Theme, max_rooms }
+import ../house { Theme, longest_name, max_rooms }
 import ./painter { Picture }
 import ./studio
 import ./tool { Tool }
@@ -66,7 +66,7 @@ pub view RoomSettings() {
     <label class="setting">
       <span>"Name"</span>
       <input
-        maxlength="20"
+        maxlength={longest_name}
         value={studio.room.name}
         on.input={studio.adjust(it => it.house.rename(studio.open_room, value))}
         on.change={studio.settle()}

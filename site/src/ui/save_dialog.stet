@@ -41,6 +41,10 @@ pub view SaveDialog(on.close) {
       return
     }
 
+    download(file)
+  }
+
+  fn download(file: File) {
     Files.download(file)
     @notice = "Saved {file.name}."
   }
@@ -70,6 +74,10 @@ pub view SaveDialog(on.close) {
         on.choose={save(:animation, value)}
       />
     }
+    <h3>"The house, to open again"</h3>
+    <button type="button" class="house" disabled={save.running} on.click={download(exports.saved_house(studio.current))}>
+      "Save the house"
+    </button>
     <footer>
       <p role="status">{@notice}</p>
       if save.running {
