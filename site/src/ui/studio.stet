@@ -92,7 +92,7 @@ pub fn step_forward() {
 }
 
 // Only one design is kept, so this asks before it replaces someone's own work.
-pub fn start_from(example: Example) {
+pub fn start_from(replacement: Design) {
   if not is_example(@current) {
     is_agreed = await dialog.confirm(
       "Replace your own rooms?",
@@ -105,8 +105,8 @@ pub fn start_from(example: Example) {
     if not is_agreed { return }
   }
 
-  open(0)
-  change(it => it = example.design())
+  open(replacement.house.start)
+  change(it => it = replacement)
 }
 
 // Another tab has saved. This tab's history goes, or Undo here would erase that tab's work.

@@ -1,9 +1,11 @@
 // The top of the page, and the keyboard's shortcuts.
+import browser
 import icons { Icon }
 import widgets/menus
 import widgets/shortcuts { Command }
 import widgets/toasts
 import ../examples { Example }
+import ../house_file
 import ./furnishing
 import ./playback
 import ./save_dialog { SaveDialog }
@@ -64,14 +66,47 @@ pub view Toolbar() {
     <menus.Menu class="ghost">
       view label() { "Start from" <Icon name={icons.chevron_down}/> }
       for example in Example.all {
-        <menus.MenuItem on.click={await studio.start_from(example)}>{example.label}</menus.MenuItem>
+        <menus.MenuItem on.click={await studio.start_from(example.design())}>{example.label}</menus.MenuItem>
       }
+      <hr/>
+      <menus.MenuItem on.click={await document.element("input#house-file").click()}>"Open a house…"</menus.MenuItem>
     </menus.Menu>
+    <HouseChooser/>
     <button class="primary" on.click={playback.set_saving(true)}>
       <Icon name={icons.download}/>"Save"
     </button>
   </header>
   if playback.is_saving { <SaveDialog on.close={playback.set_saving(false)}/> }
+}
+
+action open_house(file: File) {
+  queue if running
+
+  contents = await Files.read_bytes(file)
+  if contents is some(bytes) and house_file.read(bytes) is some(design) {
+    await studio.start_from(design)
+  } else {
+    toasts.show("That file isn't a house that this page can open. Nothing was changed.", kind: :error, duration: 10s)
+  }
+}
+
+// This is outside the menu, which has closed by the time that a file is chosen.
+view HouseChooser() {
+  // A new key replaces the field, so that the same file can be chosen again.
+  var files_chosen = 0
+
+  <input
+    type="file"
+    id="house-file"
+    aria-label="A saved house"
+    accept=".json,application/json"
+    hidden
+    key={@files_chosen}
+    on.change={
+      for file in event.files { open_house(file) }
+      @files_chosen += 1
+    }
+  />
 }
 
 view Help() {

@@ -1,0 +1,79 @@
+import test_tabs { BrowserTab, css, role, wait }
+import ./design { Design }
+import ./examples { Example, three_rooms }
+import ./samples { bad_files }
+import ./visitor { counter, kept_design, open_stopped, route }
+
+with test_tabs
+
+const question = "Replace your own rooms?"
+const refusal = "That file isn't a house that this page can open. Nothing was changed."
+
+fn open_file(tab: BrowserTab, name: Str) {
+  tab.click("Start from")
+  tab.click("Open a house…")
+  tab.type(css("#house-file"), name)
+}
+
+test "a saved house opens with all of its design, as one step of Undo" {
+  set_time_limit(120s)
+  name = `חדר "א" 🐈`
+  tab = open_stopped()
+  tab.type("Name", name)
+  tab.click(role(:tab, "Attic"))
+  tab.click("Start the zoom here")
+  for _ in 0..2 { tab.press_in(css("[role=slider]"), "left") }
+  tab.type("Lap", "7")
+  tab.type("Picture shape", "Tall 9:16")
+  tab.type("Frame rate", "30 fps")
+  tab.click("Save")
+  tab.click("Save the house")
+  tab.click("Close")
+  tab.add_file("house.json", "application/json", tab.downloads()[0].body)
+  tab.click("Start from")
+  tab.click("An empty room")
+  tab.click("Replace them")
+
+  var expected = Design { house: three_rooms(), twist: -2, seconds: 7, format: :tall, rate: 30 }
+  expected.house.rename(0, name)
+  expected.house.start_in(2)
+  open_file(tab, "house.json")
+  expect not tab.is_visible(question) and kept_design(tab) == expected
+  expect counter(tab) == "1 / 210" and route(tab)[0] == "Attic → {name} → Parlor → Attic"
+  tab.click("Undo")
+  expect kept_design(tab) == Example.empty.design()
+
+  tab.click("Add cat")
+  with_cat = kept_design(tab)
+  open_file(tab, "house.json")
+  expect tab.is_visible(question)
+  tab.click("Keep them")
+  expect kept_design(tab) == with_cat and tab.count(css(".target")) == 1
+  open_file(tab, "house.json")
+  tab.click("Replace them")
+  expect kept_design(tab) == expected
+}
+
+test "a bad file gets a message and no question, and changes nothing" {
+  set_time_limit(180s)
+  tab = open_stopped()
+  tab.click("New room")
+  own = kept_design(tab)
+  tab.click("Add cat")
+  tab.click("Undo")
+  for (name, contents) in bad_files() {
+    expect not tab.is_visible(refusal)
+    tab.add_file(name, "application/json", contents)
+    open_file(tab, name)
+    expect tab.is_visible(refusal) and not tab.is_visible(question) and kept_design(tab) == own
+    wait(11s)
+  }
+
+  expect tab.is_enabled("Redo")
+  tab.click("Undo")
+  expect kept_design(tab) == Example.three_rooms.design() and tab.is_disabled("Undo")
+  tab.click("Redo")
+  open_file(tab, "half")
+  tab.reload()
+  expect tab.texts(role(:tab)) == ["Study", "Parlor", "Attic", "Kitchen"]
+}
