@@ -26,7 +26,14 @@ pub fn Format.pixels(self, longer_side: Int) -> (Int, Int) {
   (longer_side * @across / longer, longer_side * @down / longer)
 }
 
-pub data Design { house: House, twist: Twist = 0, seconds: Seconds = 9, format: Format = :classic, rate: Rate = 60 }
+pub data Design {
+  house: House,
+  twist: Twist = 0,
+  seconds: Seconds = 9,
+  format: Format = :classic,
+  rate: Rate = 60,
+}
+
 pub Design is Json
 
 pub fn Design.ticks_per_lap(self) -> Int { @seconds * @rate }

@@ -103,7 +103,8 @@ pub proof fn ticks_are_even(tick: Int, next: Int, ticks_per_lap: Int) {
   }
 }
 
-// The last tick at or before this one, if the lap is cut into `new_count` ticks in place of `count`.
+// The last tick at or before this one, if the lap is cut into `new_count` ticks in place of
+// `count`.
 pub fn recounted(tick: Int, count: Int, new_count: Int) -> Int {
   require 0 <= tick < count and new_count > 0
   claim 0 <= result < new_count

@@ -29,7 +29,9 @@ pub fn small_house() -> House { linked([[0]]) }
 const small_frame = `{"kind":"frame","pose":{"x":0,"y":0,"size":50,"turn":0},"style":0,"shows":0}`
 
 // The small house as it's saved, with a lap of 2 seconds at 24 frames a second.
-pub const small_file: Text = `{"house":{"rooms":[{"name":"Study","theme":"emerald","pieces":[` + small_frame + `]}],"start":0},"twist":0,"seconds":2,"format":"wide","rate":24}`
+pub const small_file: Text = `{"house":{"rooms":[{"name":"Study","theme":"emerald","pieces":[`
+  + small_frame
+  + `]}],"start":0},"twist":0,"seconds":2,"format":"wide","rate":24}`
 
 fn altered(from: Str, to: Str) -> List<u8> { small_file.replace(from, to).into_bytes() }
 
@@ -73,7 +75,9 @@ pub fn is_average(blurred: [u8], parts: [Int], width: Int, height: Int) -> Bool 
   var totals = List.filled(4 * width * height, 0)
   for tick in parts {
     subject = Subject.zoom(Instant { tick, ticks_per_lap: 1536, twist: 1.0 })
-    for i, byte in paint(small_house(), Shot { subject, width, height }, 0, height) { totals[i] += byte }
+    for i, byte in paint(small_house(), Shot { subject, width, height }, 0, height) {
+      totals[i] += byte
+    }
   }
 
   for i, total in totals {

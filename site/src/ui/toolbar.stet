@@ -66,10 +66,14 @@ pub view Toolbar() {
     <menus.Menu class="ghost">
       view label() { "Start from" <Icon name={icons.chevron_down}/> }
       for example in Example.all {
-        <menus.MenuItem on.click={await studio.start_from(example.design())}>{example.label}</menus.MenuItem>
+        <menus.MenuItem on.click={await studio.start_from(example.design())}>
+          {example.label}
+        </menus.MenuItem>
       }
       <hr/>
-      <menus.MenuItem on.click={await document.element("input#house-file").click()}>"Open a house…"</menus.MenuItem>
+      <menus.MenuItem on.click={await document.element("input#house-file").click()}>
+        "Open a house…"
+      </menus.MenuItem>
     </menus.Menu>
     <HouseChooser/>
     <button class="primary" on.click={playback.set_saving(true)}>
@@ -86,7 +90,11 @@ action open_house(file: File) {
   if contents is some(bytes) and house_file.read(bytes) is some(design) {
     await studio.start_from(design)
   } else {
-    toasts.show("That file isn't a house that this page can open. Nothing was changed.", kind: :error, duration: 10s)
+    toasts.show(
+      "That file isn't a house that this page can open. Nothing was changed.",
+      kind: :error,
+      duration: 10s,
+    )
   }
 }
 
