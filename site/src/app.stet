@@ -4,9 +4,12 @@ import extra/panes/divider { Divider }
 import widgets/dialog { ConfirmDialog }
 import widgets/toasts { ToastList }
 import widgets/tooltips { Tooltips }
+import ./ui/exports { FullSize, PartSize }
 import ./ui/stage { Stage }
 import ./ui/toolbar { Toolbar }
 import ./ui/workshop { Workshop }
+
+with PartSize = FullSize {}
 
 const config = site.Config { base: "./", wasm: ["site/src/darkroom"] }
 

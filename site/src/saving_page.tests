@@ -79,6 +79,7 @@ test "a lap is saved as a GIF that has each of its frames once, in order" {
   set_time_limit(120s)
   tab = open_stopped()
   tab.type("Lap", "2")
+  tab.type("Frame rate", each("24 fps", "60 fps"))
   tab.type("Picture shape", "Wide 16:9")
   tab.press_in(css("[role=slider]"), "right")
   gif = saved_gif(tab, 320, 180)
@@ -115,6 +116,7 @@ test "with no loop, only a still is offered" {
   tab.click("An empty room")
   tab.click("Save")
   expect tab.texts(css(".sizes button")) == ["1920 × 1440", "3840 × 2880", "7680 × 5760"]
+  expect tab.is_visible("There's no lap until some frames lead back to the starting room.")
 }
 
 test "the house is saved by itself, loop or no loop" {

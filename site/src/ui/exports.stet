@@ -8,10 +8,24 @@ import ../film
 import ../gif/encoding
 import ../house { House }
 import ../house_file
+import ../numbered
+import ../parts { Part, first_part }
 import ../picture { Shot }
+import ../zip
 import ./painter { CannotPaint, paint_bands, worker_count }
 
 const rows_at_once = 240
+
+// This is a port so that a test can fill a ZIP with a few pictures.
+pub port PartSize {
+  limit() -> Int
+}
+
+pub data FullSize {}
+
+pub FullSize is PartSize {
+  fn limit(self) -> Int { parts.max_size }
+}
 
 pub fn saved_house(design: Design) -> File {
   File([house_file.write(design)], house_file.name, type: "application/json")
@@ -54,4 +68,24 @@ pub fn animation(design: Design, size: Int, report: fn(F64)) -> File {
 
   parts.push(Uint8Array([encoding.trailer]))
   File(parts, "room-inside-itself.gif", type: "image/gif")
+}
+
+// Each ZIP is downloaded as soon as it's full, so the page holds only one of them.
+pub fn save_pictures(design: Design, size: Int, report: fn(F64)) {
+  house = zip.entry(house_file.name, house_file.write(design), saved_house(design))
+  var part = first_part(house, 1, PartSize.limit())
+  for number in 1..=design.ticks_per_lap() {
+    png = await still(design.house, numbered.shot(design, size, number), _ => {})
+    contents = await Files.read_bytes(png) else fail CannotPaint {}
+    if part.add(contents, png) is some(full) { Files.download(zipped(full)) }
+    report(F64(number) / F64(design.ticks_per_lap()))
+  }
+
+  Files.download(zipped(part))
+}
+
+fn zipped(part: Part<File>) -> File {
+  var pieces = part.entries.map(it => Blob([Uint8Array(it.header()), it.body]))
+  pieces.push(Blob([Uint8Array(zip.directory(part.entries))]))
+  File(pieces, part.name(), type: "application/zip")
 }

@@ -10,6 +10,7 @@ import ./studio
 // These are the lengths of a picture's longer side.
 const still_sizes = [1920, 3840, 7680]
 const animation_sizes = [320, 480, 720]
+const numbered_sizes = [1280, 1920, 3840]
 
 type Product = still | animation
 
@@ -21,6 +22,8 @@ pub view SaveDialog(on.close) {
     ticks_per_lap: playback.ticks_per_lap,
     twist: F64(studio.current.twist),
   })
+
+  live is_busy = save.running or save_pictures.running
 
   fn make(product: Product, size: Int) -> File {
     // Another tab may change the design before this is done.
@@ -49,8 +52,22 @@ pub view SaveDialog(on.close) {
     @notice = "Saved {file.name}."
   }
 
+  action save_pictures(size: Int) {
+    skip if running
+
+    design = copy studio.current
+    (@progress, @notice) = (0.0, "Painting…")
+    await exports.save_pictures(design, size, done => @progress = done) catch _ {
+      @notice = "This browser couldn't make that. Try a smaller size."
+      return
+    }
+
+    @notice = "Pictures 1 to {design.ticks_per_lap()} were saved."
+  }
+
   fn close() {
     save.stop()
+    save_pictures.stop()
     on.close()
   }
 
@@ -63,38 +80,56 @@ pub view SaveDialog(on.close) {
       <Picture house={studio.house} subject={@moment} label="This moment"/>
     </div>
     <h3>"This moment, as a still picture"</h3>
-    <Sizes sizes={still_sizes} is_disabled={save.running} on.choose={save(:still, value)}/>
-    <h3>"The whole lap, as a looping GIF"</h3>
+    <Sizes sizes={still_sizes} is_disabled={@is_busy} on.choose={save(:still, value)}/>
     if studio.flight is none {
+      <h3>"The whole lap, as a GIF or numbered pictures"</h3>
       <p class="note">"There's no lap until some frames lead back to the starting room."</p>
     } else {
+      <h3>"The whole lap, as a looping GIF"</h3>
+      <Sizes sizes={animation_sizes} is_disabled={@is_busy} on.choose={save(:animation, value)}/>
+      <h3>"The whole lap, as numbered pictures"</h3>
+      <p class="note">
+        "{playback.ticks_per_lap} PNGs at {studio.current.rate} frames a second, in ZIPs."
+      </p>
       <Sizes
-        sizes={animation_sizes}
-        is_disabled={save.running}
-        on.choose={save(:animation, value)}
+        sizes={numbered_sizes}
+        suffix=", numbered"
+        is_disabled={@is_busy}
+        on.choose={save_pictures(value)}
       />
     }
     <h3>"The house, to open again"</h3>
-    <button type="button" class="house" disabled={save.running} on.click={download(exports.saved_house(studio.current))}>
+    <button
+      type="button"
+      class="house"
+      disabled={@is_busy}
+      on.click={download(exports.saved_house(studio.current))}
+    >
       "Save the house"
     </button>
     <footer>
       <p role="status">{@notice}</p>
-      if save.running {
+      if @is_busy {
         <progress aria-label="Painted so far" value={@progress}></progress>
       }
       <button class="ghost" on.click={close()}>
-        if save.running { "Cancel" } else { "Close" }
+        if @is_busy { "Cancel" } else { "Close" }
       </button>
     </footer>
   </dialog.Dialog>
 }
 
-view Sizes(sizes: [Int], is_disabled: Bool, on.choose: Int) {
+// A screen reader says `suffix` after each size, to tell it from the same size in another row.
+view Sizes(sizes: [Int], is_disabled: Bool, suffix: Str = "", on.choose: Int) {
   <div class="sizes">
     for size in sizes {
       (width, height) = studio.current.format.pixels(size)
-      <button type="button" disabled={is_disabled} on.click={on.choose(size)}>
+      <button
+        type="button"
+        aria-label="{width} × {height}{suffix}"
+        disabled={is_disabled}
+        on.click={on.choose(size)}
+      >
         "{width} × {height}"
       </button>
     }

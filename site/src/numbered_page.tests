@@ -1,0 +1,87 @@
+import test_tabs { BrowserTab, becomes_true }
+import ./house_file
+import ./picture { Instant, Shot, Subject, paint }
+import ./png_reader { pixels_of }
+import ./samples { small_file, small_house }
+import ./ui/exports { PartSize }
+import ./visitor { open_stopped }
+import ./zip_reader { files_in }
+
+with test_tabs
+
+fn open_small_house() -> BrowserTab {
+  tab = open_stopped()
+  tab.store(:unsent, "design", small_file)
+  tab
+}
+
+fn finish(tab: BrowserTab) { expect becomes_true(30s, () => tab.is_visible("Close")) }
+
+// What a ZIP with these pictures should list.
+fn names(first: Int, last: Int) -> List<Text> {
+  ["room-inside-itself.json"]
+    + List.filled_by(last - first + 1, i => "lap-{(first + i).zero_pad(4)}.png")
+}
+
+fn sharp_picture(number: Int, width: Int, height: Int, twist: F64 = 0.0) -> List<u8> {
+  subject = Subject.zoom(Instant { tick: number - 1, ticks_per_lap: 48, twist })
+  paint(small_house(), Shot { subject, width, height }, 0, height)
+}
+
+test "a short lap is one ZIP, whose pictures have the pixels of their stills" {
+  set_time_limit(300s)
+  tab = open_small_house()
+  tab.type("Moment", "24")
+  tab.click("Save")
+  expect tab.is_visible("48 PNGs at 24 frames a second, in ZIPs.")
+  tab.click("1920 × 1080, numbered")
+  finish(tab)
+  expect tab.is_visible("Pictures 1 to 48 were saved.")
+  tab.click("1920 × 1080")
+  finish(tab)
+
+  [zip, still] = tab.downloads() else panic("there should be two files")
+  files = files_in(zip.body)
+  expect zip.name == "room-inside-itself-part-01.zip" and files.keys() == names(1, 48)
+  expect files["lap-0048.png"] != files["lap-0001.png"]
+  expect pixels_of(files["lap-0025.png"]) == pixels_of(still.body)
+  expect pixels_of(still.body) == sharp_picture(25, 1920, 1080)
+}
+
+data SmallParts { size: Int }
+
+SmallParts is PartSize {
+  fn limit(self) -> Int { @size }
+}
+
+const small_part = 1_500_000
+
+test "the parts of a long lap have each frame once, of the design as it was at first"
+    with PartSize = SmallParts { size: small_part } {
+  set_time_limit(300s)
+  tab = open_small_house()
+  tab.click("Save")
+  tab.click("1280 × 720, numbered")
+  tab.store(:unsent, "design", small_file.replace("emerald", "rose").replace("24", "30"))
+  expect becomes_true(30s, () => not tab.downloads().is_empty()) and tab.is_visible("Cancel")
+  finish(tab)
+
+  var saved = 0, room_left = 0
+  for i, zip in tab.downloads() {
+    files = files_in(zip.body)
+    pictures = files.values()[1..]
+    expect zip.name == "room-inside-itself-part-{(i + 1).zero_pad(2)}.zip"
+    expect files.keys() == names(saved + 1, saved + pictures.size)
+    expect house_file.read(files[house_file.name]) == house_file.read(small_file)
+
+    // With its name and headers, the first picture wouldn't have fitted in the part before.
+    expect zip.body.size <= small_part and pictures[0].size + 100 > room_left
+    room_left = small_part - zip.body.size
+    for png in pictures {
+      saved += 1
+      expect pixels_of(png) == sharp_picture(saved, 1280, 720)
+    }
+  }
+
+  expect saved == 48 and tab.downloads().size > 2
+}
