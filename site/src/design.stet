@@ -32,6 +32,8 @@ pub data Design {
   seconds: Seconds = 9,
   format: Format = :classic,
   rate: Rate = 60,
+  // Only numbered pictures are blurred.
+  has_blur: Bool = false,
 }
 
 pub Design is Json

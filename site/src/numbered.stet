@@ -10,5 +10,5 @@ pub fn shot(design: Design, size: Int, number: Int) -> Shot {
     twist: F64(design.twist),
   }
 
-  design.shot(:zoom(instant), size)
+  Shot { ..design.shot(:zoom(instant), size), is_blurred: design.has_blur }
 }

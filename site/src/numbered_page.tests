@@ -1,10 +1,10 @@
-import test_tabs { BrowserTab, becomes_true }
+import test_tabs { BrowserTab, becomes_true, css }
 import ./house_file
 import ./picture { Instant, Shot, Subject, paint }
 import ./png_reader { pixels_of }
-import ./samples { small_file, small_house }
+import ./samples { is_average, small_file, small_house }
 import ./ui/exports { PartSize }
-import ./visitor { open_stopped }
+import ./visitor { open_stopped, shows }
 import ./zip_reader { files_in }
 
 with test_tabs
@@ -46,6 +46,45 @@ test "a short lap is one ZIP, whose pictures have the pixels of their stills" {
   expect files["lap-0048.png"] != files["lap-0001.png"]
   expect pixels_of(files["lap-0025.png"]) == pixels_of(still.body)
   expect pixels_of(still.body) == sharp_picture(25, 1920, 1080)
+}
+
+test "motion blur is in the numbered pictures, and not on the screen or in a still" {
+  set_time_limit(400s)
+  tab = open_small_house()
+  tab.press_in(css("[role=slider]"), "right")
+  tab.click("Save")
+  tab.click("Motion blur")
+  moment = Subject.zoom(Instant { tick: 0, ticks_per_lap: 48, twist: 1.0 })
+  expect shows(tab, "This moment", small_house(), moment)
+  tab.click("1280 × 720, numbered")
+  finish(tab)
+  tab.click("1920 × 1080")
+  finish(tab)
+  tab.click("Close")
+  expect shows(tab, "The endless zoom", small_house(), moment)
+
+  [zip, still] = tab.downloads() else panic("there should be two files")
+  files = files_in(zip.body)
+  first_parts = [1529, 1531, 1533, 1535, 1, 3, 5, 7]
+  last_parts = [1497, 1499, 1501, 1503, 1505, 1507, 1509, 1511]
+  expect is_average(pixels_of(files["lap-0001.png"]), first_parts, 1280, 720)
+  expect is_average(pixels_of(files["lap-0048.png"]), last_parts, 1280, 720)
+  expect pixels_of(still.body) == sharp_picture(1, 1920, 1080, twist: 1.0)
+}
+
+test "motion blur is kept with the work, and Undo takes it back" {
+  tab = open_stopped()
+  tab.click("Save")
+  expect not tab.is_checked("Motion blur")
+  tab.click("Motion blur")
+  tab.reload()
+  tab.click("Save")
+  expect tab.is_checked("Motion blur")
+  tab.click("Motion blur")
+  tab.click("Close")
+  tab.click("Undo")
+  tab.click("Save")
+  expect tab.is_checked("Motion blur")
 }
 
 data SmallParts { size: Int }

@@ -27,6 +27,7 @@ test "a saved house opens with all of its design, as one step of Undo" {
   tab.type("Picture shape", "Tall 9:16")
   tab.type("Frame rate", "30 fps")
   tab.click("Save")
+  tab.click("Motion blur")
   tab.click("Save the house")
   tab.click("Close")
   tab.add_file("house.json", "application/json", tab.downloads()[0].body)
@@ -34,7 +35,15 @@ test "a saved house opens with all of its design, as one step of Undo" {
   tab.click("An empty room")
   tab.click("Replace them")
 
-  var expected = Design { house: three_rooms(), twist: -2, seconds: 7, format: :tall, rate: 30 }
+  var expected = Design {
+    house: three_rooms(),
+    twist: -2,
+    seconds: 7,
+    format: :tall,
+    rate: 30,
+    has_blur: true,
+  }
+
   expected.house.rename(0, name)
   expected.house.start_in(2)
   open_file(tab, "house.json")

@@ -63,7 +63,7 @@ test "the step keys and Save go by the rate, which outlasts a reload" {
   expect shows(tab, "This moment", three_rooms(), :zoom(instant))
 }
 
-test "work that was kept before there were rates opens as it was, at 60" {
+test "work that was kept before there were rates opens as it was, at 60, without blur" {
   tab = open_stopped()
   house = `{"rooms":[{"name":"Den","theme":"rose","pieces":[]}],"start":0}`
   kept = `{"house":` + house + `,"twist":1,"seconds":5,"format":"wide"}`
@@ -71,4 +71,7 @@ test "work that was kept before there were rates opens as it was, at 60" {
   tab.reload()
   expect tab.texts(role(:tab)) == ["Den"] and tab.value("Picture shape") == "wide"
   expect tab.value("Frame rate") == "60" and counter(tab) == "1 / 300"
+  tab.click("Add frame")
+  tab.click("Save")
+  expect not tab.is_checked("Motion blur")
 }

@@ -3,6 +3,8 @@ h3 { margin: 16px 0 0; font: 500 14px var(--font-sans) }
 .preview { position: relative; height: min(220px, 42vw); margin: 12px auto 0; border-radius: 4px }
 .sizes { display: flex; flex-wrap: wrap; gap: 6px; margin-top: 6px }
 .sizes button { flex: 1; padding-inline: 6px; white-space: nowrap }
+.options { display: flex; flex-wrap: wrap; align-items: center; justify-content: space-between; gap: 6px 12px; margin-top: 8px }
+.options label { display: flex; align-items: center; gap: 8px; font-weight: 400; white-space: nowrap }
 .house { margin-top: 6px }
 footer { display: flex; flex-wrap: nowrap; align-items: center; gap: 12px; margin-top: 16px }
 footer p { margin: 0 auto 0 0 }

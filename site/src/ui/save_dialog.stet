@@ -91,6 +91,18 @@ pub view SaveDialog(on.close) {
       <p class="note">
         "{playback.ticks_per_lap} PNGs at {studio.current.rate} frames a second, in ZIPs."
       </p>
+      <div class="options">
+        <label>
+          <input
+            type="checkbox"
+            role="switch"
+            disabled={@is_busy}
+            checked={studio.current.has_blur}
+            on.change={studio.change(it => it.has_blur = checked)}
+          />
+          "Motion blur"
+        </label>
+      </div>
       <Sizes
         sizes={numbered_sizes}
         suffix=", numbered"
