@@ -1,7 +1,8 @@
-// What the page says about the rooms and the zoom.
+// What the page says about the rooms, the zoom and the saving of a lap.
 import ./flight { Flight }
 import ./house { House }
 import ./loops { Standing }
+import ./numbered { Progress }
 import ./piece { Piece }
 
 pub fn route(house: House, flight: Flight) -> List<Text> {
@@ -42,5 +43,25 @@ pub fn standing(house: House, frame: Standing) -> Text {
     :no_way_back => "This frame is no step on a way back to {start}."
     :not_reached => "The zoom from {start} doesn't come through this room."
     :empty => "This frame is empty. Choose a room for it to show."
+  }
+}
+
+pub fn reached(progress: Progress, spent: Duration) -> Text {
+  picture = "Picture {progress.reached} of {progress.last}."
+  seconds = progress.seconds_left(spent) else return picture
+  "{picture} About {rough_time(seconds)} left."
+}
+
+fn rough_time(seconds: Int) -> Text {
+  if seconds <= 55 { return "{max(seconds.ceil_div(5), 1) * 5} seconds" }
+  minutes = (seconds + 30) / 60
+  if minutes < 120 { minutes.with_noun("minute", "minutes") } else { "{(minutes + 30) / 60} hours" }
+}
+
+pub fn saved_pictures(progress: Progress) -> Text {
+  match progress.unsaved - progress.first {
+    0 => "No pictures were saved."
+    1 => "Picture {progress.first} was saved."
+    else => "Pictures {progress.first} to {progress.unsaved - 1} were saved."
   }
 }

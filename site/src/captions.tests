@@ -11,3 +11,26 @@ test "a lap is described by its shrinking and turning" {
     == "Each lap shrinks 2.5× and turns 30° counterclockwise."
   expect lap_through([Pose { size: 10 }; 6]) == "Each lap shrinks 1,000,000× and doesn't turn."
 }
+
+test "the time that's left goes by the pictures of this run, and not the whole lap's" {
+  expect reached(Progress(333, 540), 0s) == "Picture 333 of 540."
+
+  // That's 52 pictures of 208, so three times as long is left as has been spent.
+  progress = Progress { ..Progress(333, 540), reached: 384, painted: 1.0 }
+  for (spent, left) in [
+    (0s, "5 seconds"),
+    (9s, "30 seconds"),
+    (19s, "1 minute"),
+    (10m, "30 minutes"),
+    (55m, "3 hours"),
+  ] {
+    expect reached(progress, spent) == "Picture 384 of 540. About {left} left."
+  }
+}
+
+test "the pictures that were saved are those of the finished parts" {
+  at_400 = Progress { ..Progress(1, 540), reached: 400, unsaved: 333 }
+  expect saved_pictures(at_400) == "Pictures 1 to 332 were saved."
+  expect saved_pictures(Progress { ..Progress(1, 540), reached: 100 }) == "No pictures were saved."
+  expect saved_pictures(Progress { ..Progress(48, 48), unsaved: 49 }) == "Picture 48 was saved."
+}

@@ -12,3 +12,22 @@ pub fn shot(design: Design, size: Int, number: Int) -> Shot {
 
   Shot { ..design.shot(:zoom(instant), size), is_blurred: design.has_blur }
 }
+
+// How far the saving of pictures `first` to `last` has got. Those before `unsaved` have been saved,
+// and `painted` is the share of picture `reached` that's done.
+pub data Progress { first: Int, last: Int, unsaved: Int, reached: Int, painted: F64 = 0.0 }
+
+pub fn Progress.new(first: Int, last: Int) -> Progress {
+  Progress { first, last, unsaved: first, reached: first }
+}
+
+pub fn Progress.share_done(self) -> F64 {
+  (F64(@reached - @first) + @painted) / F64(@last - @first + 1)
+}
+
+// Returns none until there's something to go by.
+pub fn Progress.seconds_left(self, spent: Duration) -> Int? {
+  done = @share_done()
+  if done == 0.0 { return none }
+  (F64(spent.ms()) / 1000.0 * (1.0 - done) / done).round().to_int()
+}

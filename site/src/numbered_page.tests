@@ -1,4 +1,4 @@
-import test_tabs { BrowserTab, becomes_true, css }
+import test_tabs { BrowserTab, becomes_true, css, wait }
 import ./house_file
 import ./picture { Instant, Shot, Subject, paint }
 import ./png_reader { pixels_of }
@@ -123,4 +123,37 @@ test "the parts of a long lap have each frame once, of the design as it was at f
   }
 
   expect saved == 48 and tab.downloads().size > 2
+}
+
+// The number of the last picture in the ZIPs so far.
+fn last_saved(tab: BrowserTab) -> Int { tab.downloads().sum(zip => files_in(zip.body).size - 1) }
+
+test "Cancel drops the unfinished part, and says which pictures were saved"
+    with PartSize = SmallParts { size: small_part } {
+  set_time_limit(300s)
+  tab = open_small_house()
+  tab.click("Save")
+  tab.click("1280 × 720, numbered")
+  expect becomes_true(30s, () => tab.is_visible("Picture 2 of 48. About 5 seconds left."))
+  tab.press("escape")
+  wait(10s)
+  expect tab.is_visible("Canceled. No pictures were saved.") and tab.downloads().is_empty()
+
+  tab.click("1280 × 720, numbered")
+  expect becomes_true(30s, () => tab.downloads().size == 2)
+  tab.click("Cancel")
+  wait(10s)
+  expect tab.downloads().size == 2
+  expect tab.is_visible("Canceled. Pictures 1 to {last_saved(tab)} were saved.")
+  tab.click("Close")
+  expect tab.count(css("dialog")) == 0
+}
+
+test "a failure saves no unfinished part, and says so" with PartSize = SmallParts { size: 2000 } {
+  tab = open_small_house()
+  tab.click("Save")
+  tab.click("1280 × 720, numbered")
+  finish(tab)
+  expect tab.is_visible("This browser couldn't go on. No pictures were saved.")
+  expect tab.downloads().is_empty()
 }

@@ -1,4 +1,4 @@
-// Makes the files that can be saved. A slow one calls `report` with the share that's done.
+// Makes the files that can be saved. A slow one calls `report` with how far it has got.
 import browser
 import json
 import worker
@@ -8,7 +8,7 @@ import ../film
 import ../gif/encoding
 import ../house { House }
 import ../house_file
-import ../numbered
+import ../numbered { Progress }
 import ../parts { Part, first_part }
 import ../picture { Shot }
 import ../zip
@@ -71,17 +71,24 @@ pub fn animation(design: Design, size: Int, report: fn(F64)) -> File {
 }
 
 // Each ZIP is downloaded as soon as it's full, so the page holds only one of them.
-pub fn save_pictures(design: Design, size: Int, report: fn(F64)) {
+pub fn save_pictures(design: Design, size: Int, report: fn(Progress)) {
+  var progress = Progress(1, design.ticks_per_lap())
   house = zip.entry(house_file.name, house_file.write(design), saved_house(design))
-  var part = first_part(house, 1, PartSize.limit())
-  for number in 1..=design.ticks_per_lap() {
-    png = await still(design.house, numbered.shot(design, size, number), _ => {})
+  var part = first_part(house, progress.first, PartSize.limit())
+  for number in progress.first..=progress.last {
+    progress.reached = number
+    report(progress)
+    shot = numbered.shot(design, size, number)
+    png = await still(design.house, shot, painted => report(Progress { ..progress, painted }))
     contents = await Files.read_bytes(png) else fail CannotPaint {}
-    if part.add(contents, png) is some(full) { Files.download(zipped(full)) }
-    report(F64(number) / F64(design.ticks_per_lap()))
+    if part.add(contents, png) is some(full) {
+      Files.download(zipped(full))
+      progress.unsaved = full.next()
+    }
   }
 
   Files.download(zipped(part))
+  report(Progress { ..progress, unsaved: part.next(), painted: 1.0 })
 }
 
 fn zipped(part: Part<File>) -> File {

@@ -6,6 +6,7 @@ h3 { margin: 16px 0 0; font: 500 14px var(--font-sans) }
 .options { display: flex; flex-wrap: wrap; align-items: center; justify-content: space-between; gap: 6px 12px; margin-top: 8px }
 .options label { display: flex; align-items: center; gap: 8px; font-weight: 400; white-space: nowrap }
 .house { margin-top: 6px }
-footer { display: flex; flex-wrap: nowrap; align-items: center; gap: 12px; margin-top: 16px }
-footer p { margin: 0 auto 0 0 }
-progress { flex: 1; min-width: 0 }
+footer { display: flex; flex-wrap: wrap; align-items: center; gap: 0 12px; margin-top: 16px }
+footer p { flex: 1; margin: 0 }
+footer .reached { flex-basis: 100%; font-variant-numeric: tabular-nums }
+progress { flex: 3; min-width: 0 }

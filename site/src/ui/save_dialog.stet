@@ -1,6 +1,9 @@
 // Saves the moment that's on the screen, or a whole lap.
 import browser
+import tasks
 import widgets/dialog
+import ../captions
+import ../numbered { Progress }
 import ../picture { Instant, Subject }
 import ./exports
 import ./painter { Picture }
@@ -17,6 +20,8 @@ type Product = still | animation
 pub view SaveDialog(on.close) {
   var progress = 0.0
   var notice = ""
+  var pictures = Progress(1, playback.ticks_per_lap)
+  var time_spent = 0s
   live moment: Subject = :zoom(Instant {
     tick: playback.tick,
     ticks_per_lap: playback.ticks_per_lap,
@@ -56,18 +61,30 @@ pub view SaveDialog(on.close) {
     skip if running
 
     design = copy studio.current
-    (@progress, @notice) = (0.0, "Painting…")
-    await exports.save_pictures(design, size, done => @progress = done) catch _ {
-      @notice = "This browser couldn't make that. Try a smaller size."
+    began = Clock.monotonic()
+    (@pictures, @notice) = (Progress(1, design.ticks_per_lap()), "Painting…")
+
+    // Even a panic, as when a worker runs out of memory, has to end by saying what was saved.
+    await tasks.isolated(() => await exports.save_pictures(design, size, latest => {
+      (@pictures, @progress) = (latest, latest.share_done())
+      @time_spent = Clock.monotonic() - began
+    })) catch _ {
+      @notice = "This browser couldn't go on. {captions.saved_pictures(@pictures)}"
       return
     }
 
-    @notice = "Pictures 1 to {design.ticks_per_lap()} were saved."
+    @notice = captions.saved_pictures(@pictures)
   }
 
+  // If that stops the numbered pictures, the dialog stays open to say which were saved.
   fn close() {
+    if save_pictures.running {
+      save_pictures.stop()
+      @notice = "Canceled. {captions.saved_pictures(@pictures)}"
+      return
+    }
+
     save.stop()
-    save_pictures.stop()
     on.close()
   }
 
@@ -120,11 +137,15 @@ pub view SaveDialog(on.close) {
       "Save the house"
     </button>
     <footer>
+      // This changes too often for a screen reader to announce, so it's outside the status.
+      if save_pictures.running {
+        <p class="reached">{captions.reached(@pictures, @time_spent)}</p>
+      }
       <p role="status">{@notice}</p>
       if @is_busy {
         <progress aria-label="Painted so far" value={@progress}></progress>
       }
-      <button class="ghost" on.click={close()}>
+      <button class="ghost" autofocus={@is_busy} on.click={close()}>
         if @is_busy { "Cancel" } else { "Close" }
       </button>
     </footer>
