@@ -13,6 +13,16 @@ pub fn shot(design: Design, size: Int, number: Int) -> Shot {
   Shot { ..design.shot(:zoom(instant), size), is_blurred: design.has_blur }
 }
 
+// Returns none for anything but a whole number within the lap.
+pub fn parse_number(typed: Str, count: Int) -> Int? {
+  claim every number: Int {
+    (result == number) == (typed.trim().to_int() == number and 1 <= number <= count)
+  }
+
+  number = try typed.trim().to_int()
+  if 1 <= number <= count { number } else { none }
+}
+
 // How far the saving of pictures `first` to `last` has got. Those before `unsaved` have been saved,
 // and `painted` is the share of picture `reached` that's done.
 pub data Progress { first: Int, last: Int, unsaved: Int, reached: Int, painted: F64 = 0.0 }

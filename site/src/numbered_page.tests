@@ -28,7 +28,7 @@ fn sharp_picture(number: Int, width: Int, height: Int, twist: F64 = 0.0) -> List
   paint(small_house(), Shot { subject, width, height }, 0, height)
 }
 
-test "a short lap is one ZIP, whose pictures have the pixels of their stills" {
+test "a short lap is one ZIP, whose pictures are their stills, wherever it begins" {
   set_time_limit(300s)
   tab = open_small_house()
   tab.type("Moment", "24")
@@ -40,12 +40,60 @@ test "a short lap is one ZIP, whose pictures have the pixels of their stills" {
   tab.click("1920 × 1080")
   finish(tab)
 
-  [zip, still] = tab.downloads() else panic("there should be two files")
+  tab.type("From picture", "46")
+  tab.click("1920 × 1080, numbered")
+  finish(tab)
+  expect tab.is_visible("Pictures 46 to 48 were saved.")
+
+  [zip, still, rest] = tab.downloads() else panic("there should be three files")
   files = files_in(zip.body)
   expect zip.name == "room-inside-itself-part-01.zip" and files.keys() == names(1, 48)
   expect files["lap-0048.png"] != files["lap-0001.png"]
   expect pixels_of(files["lap-0025.png"]) == pixels_of(still.body)
   expect pixels_of(still.body) == sharp_picture(25, 1920, 1080)
+  expect files_in(rest.body).keys() == names(46, 48)
+  expect files_in(rest.body).all((name, body) => files[name] == body)
+}
+
+test "a moment has the same pixels at another rate" {
+  set_time_limit(300s)
+  tab = open_small_house()
+  tab.type("Frame rate", "60 fps")
+  tab.click("Save")
+  tab.type("From picture", "61")
+  tab.click("1920 × 1080, numbered")
+  finish(tab)
+  files = files_in(tab.downloads()[0].body)
+  expect files.keys() == names(61, 120)
+  expect pixels_of(files["lap-0061.png"]) == sharp_picture(25, 1920, 1080)
+}
+
+test "From picture has to be a whole number within the lap" {
+  tab = open_small_house()
+  tab.click("Save")
+  expect tab.value("From picture") == "1"
+  for typed in ["0", "49", "2.5", "", "-1", "1e1", "ten"] {
+    tab.type("From picture", typed)
+    tab.click("1280 × 720, numbered")
+    wait(5s)
+    expect tab.is_visible("“From picture” must be a whole number from 1 to 48.")
+    expect tab.is_focused("From picture") and tab.downloads().is_empty()
+  }
+}
+
+test "the keyboard alone can save the last picture at the largest size" {
+  set_time_limit(120s)
+  tab = open_small_house()
+  tab.press_in("Save", "enter")
+  for _ in 0..7 { tab.press("tab") }
+  expect tab.is_focused("From picture")
+  for key in ["4", "8", "tab", "tab", "tab", "enter"] { tab.press(key) }
+  expect tab.is_focused("Cancel")
+  finish(tab)
+  expect tab.is_visible("Picture 48 was saved.") and tab.is_focused("Close")
+  files = files_in(tab.downloads()[0].body)
+  expect files.keys() == names(48, 48)
+  expect pixels_of(files["lap-0048.png"]) == sharp_picture(48, 3840, 2160)
 }
 
 test "motion blur is in the numbered pictures, and not on the screen or in a still" {

@@ -71,11 +71,11 @@ pub fn animation(design: Design, size: Int, report: fn(F64)) -> File {
 }
 
 // Each ZIP is downloaded as soon as it's full, so the page holds only one of them.
-pub fn save_pictures(design: Design, size: Int, report: fn(Progress)) {
-  var progress = Progress(1, design.ticks_per_lap())
+pub fn save_pictures(design: Design, size: Int, first: Int, report: fn(Progress)) {
+  var progress = Progress(first, design.ticks_per_lap())
   house = zip.entry(house_file.name, house_file.write(design), saved_house(design))
-  var part = first_part(house, progress.first, PartSize.limit())
-  for number in progress.first..=progress.last {
+  var part = first_part(house, first, PartSize.limit())
+  for number in first..=progress.last {
     progress.reached = number
     report(progress)
     shot = numbered.shot(design, size, number)

@@ -5,6 +5,7 @@ h3 { margin: 16px 0 0; font: 500 14px var(--font-sans) }
 .sizes button { flex: 1; padding-inline: 6px; white-space: nowrap }
 .options { display: flex; flex-wrap: wrap; align-items: center; justify-content: space-between; gap: 6px 12px; margin-top: 8px }
 .options label { display: flex; align-items: center; gap: 8px; font-weight: 400; white-space: nowrap }
+#from-picture { width: 5em }
 .house { margin-top: 6px }
 footer { display: flex; flex-wrap: wrap; align-items: center; gap: 0 12px; margin-top: 16px }
 footer p { flex: 1; margin: 0 }

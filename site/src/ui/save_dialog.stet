@@ -20,6 +20,7 @@ type Product = still | animation
 pub view SaveDialog(on.close) {
   var progress = 0.0
   var notice = ""
+  var from_picture = "1"
   var pictures = Progress(1, playback.ticks_per_lap)
   var time_spent = 0s
   live moment: Subject = :zoom(Instant {
@@ -61,11 +62,18 @@ pub view SaveDialog(on.close) {
     skip if running
 
     design = copy studio.current
+    count = design.ticks_per_lap()
+    first = numbered.parse_number(@from_picture, count) else {
+      @notice = "“From picture” must be a whole number from 1 to {count}."
+      Window.focus("from-picture")
+      return
+    }
+
     began = Clock.monotonic()
-    (@pictures, @notice) = (Progress(1, design.ticks_per_lap()), "Painting…")
+    (@pictures, @notice) = (Progress(first, count), "Painting…")
 
     // Even a panic, as when a worker runs out of memory, has to end by saying what was saved.
-    await tasks.isolated(() => await exports.save_pictures(design, size, latest => {
+    await tasks.isolated(() => await exports.save_pictures(design, size, first, latest => {
       (@pictures, @progress) = (latest, latest.share_done())
       @time_spent = Clock.monotonic() - began
     })) catch _ {
@@ -118,6 +126,15 @@ pub view SaveDialog(on.close) {
             on.change={studio.change(it => it.has_blur = checked)}
           />
           "Motion blur"
+        </label>
+        <label>
+          "From picture"
+          <input
+            id="from-picture"
+            inputmode="numeric"
+            disabled={@is_busy}
+            value={edit @from_picture}
+          />
         </label>
       </div>
       <Sizes
