@@ -13,6 +13,7 @@
 }
 
 .help { --popover-width: 23rem }
+.save-dialog { padding-bottom: 0; scroll-padding-bottom: 100px }
 
 .app { background: var(--night); display: grid; grid-template: auto minmax(0, 1fr) / minmax(0, 1fr); height: 100dvh }
 .app > header { display: flex; flex-wrap: wrap; align-items: center; gap: 6px; padding: 8px 20px; border-bottom: 1px solid var(--line) }

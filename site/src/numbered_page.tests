@@ -205,3 +205,14 @@ test "a failure saves no unfinished part, and says so" with PartSize = SmallPart
   expect tab.is_visible("This browser couldn't go on. No pictures were saved.")
   expect tab.downloads().is_empty()
 }
+
+test "on a phone, Save fits, and its message is in sight and clear of the field" {
+  tab = open_small_house()
+  tab.resize(340, 560)
+  tab.click("Save")
+  tab.type("From picture", "0")
+  tab.click("1280 × 720, numbered")
+  message = tab.bounding_box(css("dialog [role=status]"))
+  expect message.y + message.height <= 560.0 and not tab.overflows_horizontally(css("dialog"))
+  expect not tab.bounding_box(css("dialog footer")).overlaps(tab.bounding_box("From picture"))
+}

@@ -75,3 +75,7 @@ test "work that was kept before there were rates opens as it was, at 60, without
   tab.click("Save")
   expect not tab.is_checked("Motion blur")
 }
+
+test "the rate leaves room for the Lap slider in a narrow window" {
+  expect open_stopped().bounding_box("Lap").width >= 70.0
+}

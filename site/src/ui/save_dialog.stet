@@ -96,7 +96,7 @@ pub view SaveDialog(on.close) {
     on.close()
   }
 
-  <dialog.Dialog aria-label="Save" on.close={close()}>
+  <dialog.Dialog class="save-dialog" aria-label="Save" on.close={close()}>
     <h2>"Save"</h2>
     <div
       class="preview"

@@ -15,6 +15,8 @@
 
 .timeline, .filming { display: flex; align-items: center; gap: 16px }
 .timeline input, .filming label { flex: 1; min-width: 0 }
+.filming { flex-wrap: wrap; row-gap: 6px }
+.filming label { flex-basis: 180px }
 .filming select { flex: none; width: auto }
 .play { flex: none; width: 38px; height: 38px; border-radius: 50%; color: var(--brass) }
 .counter { flex: none; min-width: 76px; text-align: end; color: var(--muted-foreground); font-variant-numeric: tabular-nums }
@@ -22,6 +24,4 @@
 @media (max-width: 860px) {
   .stage { grid-template-rows: min(75vw, 70dvh) auto; padding: 8px 12px 12px }
   .console, .timeline, .filming { gap: 8px }
-  .filming { flex-wrap: wrap }
-  .filming label { flex-basis: 180px }
 }
