@@ -48,7 +48,8 @@ vanishing point would grow to fill the screen. Removing a room empties the frame
 Every ZIP holds room-inside-itself.json, which is the whole design, and Save offers it alone too.
 "Open a house…", under "Start from", reads one back as a step of Undo, and asks before it replaces
 your own work. A file that isn't a house, has a field that the page doesn't know, or breaks any of
-the page's limits is refused before any question, and changes nothing.
+the page's limits is refused before any question, and changes nothing. So is one of over 10 MB, which
+is several hundred times the size of any house.
 
 ## Limits
 

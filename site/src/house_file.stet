@@ -5,6 +5,9 @@ import ./house { longest_name }
 
 pub const name = "room-inside-itself.json"
 
+// The largest house takes about a thousandth of this. A file of 500 MB would hang the page.
+pub const max_size = 10_000_000
+
 pub fn write(design: Design) -> Text { json.encode(design) }
 
 // Returns none if the file isn't a design that the page could have made.

@@ -5,7 +5,7 @@ import ./samples { bad_files, linked, small_file, small_house }
 test "each example reads back, and so does the largest house" {
   largest = Design { house: linked(List.filled(6, List.filled(24, 5))) }
   for design in Example.all.map(it => it.design()) + [largest] {
-    expect read(write(design)) == design
+    expect read(write(design)) == design and write(design).size < max_size / 500
   }
 }
 

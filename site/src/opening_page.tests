@@ -1,7 +1,7 @@
 import test_tabs { BrowserTab, css, role, wait }
 import ./design { Design }
 import ./examples { Example, three_rooms }
-import ./samples { bad_files }
+import ./samples { bad_files, small_file }
 import ./visitor { counter, kept_design, open_stopped, route }
 
 with test_tabs
@@ -85,4 +85,14 @@ test "a bad file gets a message and no question, and changes nothing" {
   open_file(tab, "half")
   tab.reload()
   expect tab.texts(role(:tab)) == ["Study", "Parlor", "Attic", "Kitchen"]
+}
+
+test "a file that's far larger than any house is refused unread" {
+  set_time_limit(120s)
+  tab = open_stopped()
+  for size in [10_000_000, 10_000_001] {
+    tab.add_file("{size}.json", "application/json", small_file.pad_end(size))
+    open_file(tab, "{size}.json")
+    expect tab.is_visible(refusal) == (size > 10_000_000) and counter(tab) == "1 / 48"
+  }
 }

@@ -86,7 +86,12 @@ pub view Toolbar() {
 action open_house(file: File) {
   queue if running
 
-  contents = await Files.read_bytes(file)
+  contents = if Files.size(file) <= house_file.max_size {
+    await Files.read_bytes(file)
+  } else {
+    none
+  }
+
   if contents is some(bytes) and house_file.read(bytes) is some(design) {
     await studio.start_from(design)
   } else {
