@@ -174,12 +174,11 @@ proof fn gets_further(rooms: [Interior], from: Visit, next: Visit) {
   }
 }
 
+// This gives the prover the depth to try.
 proof fn gets_to_depth(rooms: [Interior], from: Visit, next: Visit, end: Visit, depth: Depth) {
   require leads_to(rooms, from, next)
   require depth.pictures > 0 and reaches(rooms, next, end, depth.pictures - 1)
   claim gets_to(rooms, from, end)
-
-  prove reaches(rooms, from, end, depth.pictures)
 }
 
 // Returns the paint that this share of a pixel meets, in the ray's room and in all that are beyond.

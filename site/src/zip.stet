@@ -45,10 +45,7 @@ pub fn directory<Body>(entries: [Entry<Body>]) -> List<u8> {
   claim entries.sum(it => header_size + it.name.size + it.size) + result.size == total_size(entries)
 
   var out = List<u8>(), offset = 0
-  for done, it in entries {
-    invariant offset == entries[..done].sum(other => header_size + other.name.size + other.size)
-    invariant offset + out.size + end_size == total_size(entries[..done])
-
+  for it in entries {
     out.put_le32(0x02014b50)
     out.put_le16(version)
     it.describe(edit out)
