@@ -71,7 +71,7 @@ pub view Toolbar() {
         </menus.MenuItem>
       }
       <hr/>
-      <menus.MenuItem on.click={await document.element("input#house-file").click()}>
+      <menus.MenuItem on.click={document.element("input#house-file").show_picker()}>
         "Open a house…"
       </menus.MenuItem>
     </menus.Menu>
