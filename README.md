@@ -38,18 +38,20 @@ vanishing point would grow to fill the screen. Removing a room empties the frame
   7/32 of a frame before and after it. The screen, stills and GIFs stay sharp.
 - **Parts.** They come in ZIPs of at most 500,000,000 bytes, from room-inside-itself-part-01.zip on.
   Each opens by itself, and is saved as soon as the next picture won't fit in it. If the browser
-  asks, allow several downloads, since the page can't tell when one has been blocked.
-- **Stopping.** After Cancel, Escape or a failure, the unfinished ZIP is dropped, and Save says
-  which pictures were saved. To finish later, set "From picture" to a whole number within the lap.
-  Pictures keep their numbers, but the parts are counted from 01 again.
+  asks, allow several downloads, since the page can't tell when one has been blocked. The files in a
+  ZIP are all dated 1980.
+- **Stopping.** After Cancel or a failure, the unfinished ZIP is dropped, and Save says which
+  pictures were saved. Escape or a click outside Save counts as Cancel. To finish later, set "From
+  picture" to a whole number within the lap. Pictures keep their numbers, but the parts are counted
+  from 01 again.
 
 ### Keeping a house in a file
 
 Every ZIP holds room-inside-itself.json, which is the whole design, and Save offers it alone too.
 "Open a house…", under "Start from", reads one back as a step of Undo, and asks before it replaces
 your own work. A file that isn't a house, has a field that the page doesn't know, or breaks any of
-the page's limits is refused before any question, and changes nothing. So is one of over 10 MB, which
-is several hundred times the size of any house.
+the page's limits is refused before any question, and changes nothing. So is one of over 10 MB,
+which is several hundred times the size of any house.
 
 ## Limits
 
@@ -81,12 +83,12 @@ to six rooms that start in any room. That the frames are painted where the camer
 what the page says about them, is only tested too.
 
 **The frame after the last is exactly the first.** It's proved that any frame of the animation and
-the one a lap later are the same, byte for byte (picture.stet). It's also proved that each frame
-moves the camera's clock on by an equal share of the lap, to within rounding, and that the last
-share completes it (flight.stet). Turning that clock into a view takes logarithms, and is only
-tested: in those generated loops and at each twist, a full lap arrives where it began, and each
-step goes equally far down, including the one from the last frame to the first. That the page's
-counter and a GIF's frames come round at the end of the lap is only tested too.
+the one a lap later are the same, byte for byte, at any rate, blurred or not (picture.stet). It's
+also proved that each frame moves the camera's clock on by an equal share of the lap, to within
+rounding, and that the last share completes it (flight.stet). Turning that clock into a view takes
+logarithms, and is only tested: in those generated loops and at each twist, a full lap arrives where
+it began, and each step goes equally far down, including the one from the last frame to the first.
+That the page's counter and a GIF's frames come round at the end of the lap is only tested too.
 
 **Nesting stops only when a room is smaller than a pixel.** There's no limit on depth. These are
 proved, the first two for one room at a time (scene.stet, grid.stet):
@@ -106,8 +108,35 @@ It's also proved that no frame shows a room that's missing, and that a piece's s
 are always within the limits that are worked out for it. That those limits keep its corners inside
 the room is only tested.
 
+**A lap's ZIPs have every frame exactly once, in order.** These are proved, for one picture at a
+time (parts.stet, zip.stet):
+
+- A picture gets the next number, and goes after those that are in the part already. If it doesn't
+  fit, that part is handed over as it was, and the next begins with the house and that picture.
+- A part's files, headers and directory never add up to more than the limit that it was given.
+
+That the page paints each frame in turn, gives the limit of 500,000,000, joins those pieces and
+saves each part is only tested. So is the ZIP format, against Python's. The page tests use small
+parts, and compare every pixel of a lap. slow/long_lap.py, which the gate doesn't run, checks
+full-size ones with unzip.
+
+**Opening a saved house gives back exactly the design that was saved.** That's proved of the file's
+writer and reader, for any design whose names fit the Name field (house_file.stet). The browser
+keeps a name within that field's limit.
+
+**No file gives a house that breaks the page's rules.** It's proved that a file opens only as the
+design that it spells out, and that this keeps every limit. That a bad file gets its message and no
+panic, and leaves the work and Undo alone, is only tested.
+
 **These rules are only tested:**
 
+- **Rates.** That the page goes by the rate, and moves when it changes. Only the sum that finds the
+  last frame at or before a moment is proved (flight.stet).
+- **Motion blur.** Which eight moments are painted, and that nothing else is blurred. Only their
+  averaging is proved, to within half a level (picture.stet).
+- **Stopping.** What's saved and said after Cancel or a failure, and the time that's left. A failure
+  after some parts were saved has only been tried by hand. It's proved that the check on "From
+  picture" passes just the whole numbers of the lap (numbered.stet).
 - **The spiral.** A whole twist has no seam, and has as many arms as the dial says. To the right,
   they wind clockwise on their way out. A lap's turn tightens it, or loosens it by half at most,
   and things always move outward as the camera flies. Only the count of degrees behind this is
@@ -132,6 +161,8 @@ the room is only tested.
 | art/ | The rooms and furniture, as outlines that are sharp at any scale |
 | grid, scene, picture | Painting, which follows each pixel in through the frames |
 | film, gif/ | A lap as a GIF |
+| numbered, parts, zip | A lap as numbered pictures, in ZIPs |
+| house_file | A design as a file |
 | darkroom | What workers call as Wasm. Their rows are put on a 2D canvas |
 | app, ui/ | All of the vars and views |
 
@@ -139,3 +170,4 @@ The page uses Stet's look, icons, dialog, menus, tabs, toasts, tooltips and shor
 and the divider of extra/panes. It leaves `Panes` itself, because on a phone the two sides become
 one page that scrolls. It leaves extra/zoomable and extra/gestures, since the camera flies by itself
 and a drag moves one piece, and extra/sortable, since pieces are placed freely and aren't a list.
+It leaves uploads too, since nothing is sent, and "Open a house…" has to be an item of a menu.

@@ -70,7 +70,7 @@ pub fn animation(design: Design, size: Int, report: fn(F64)) -> File {
   File(parts, "room-inside-itself.gif", type: "image/gif")
 }
 
-// Each ZIP is downloaded as soon as it's full, so the page holds only one of them.
+// Each ZIP is downloaded as soon as it's full, and isn't kept after that.
 pub fn save_pictures(design: Design, size: Int, first: Int, report: fn(Progress)) {
   var progress = Progress(first, design.ticks_per_lap())
   house = zip.entry(house_file.name, house_file.write(design), saved_house(design))

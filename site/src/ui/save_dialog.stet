@@ -1,4 +1,4 @@
-// Saves the moment that's on the screen, or a whole lap.
+// Saves the moment that's on the screen, a whole lap, or the house.
 import browser
 import tasks
 import widgets/dialog
@@ -84,7 +84,7 @@ pub view SaveDialog(on.close) {
     @notice = captions.saved_pictures(@pictures)
   }
 
-  // If that stops the numbered pictures, the dialog stays open to say which were saved.
+  // Numbered pictures are only stopped, so that the dialog can stay and say which were saved.
   fn close() {
     if save_pictures.running {
       save_pictures.stop()
