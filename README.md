@@ -116,17 +116,18 @@ time (parts.stet, zip.stet):
 - A part's files, headers and directory never add up to more than the limit that it was given.
 
 That the page paints each frame in turn, gives the limit of 500,000,000, joins those pieces and
-saves each part is only tested. So is the ZIP format, against Python's. The page tests use small
-parts, and compare every pixel of a lap. slow/long_lap.py, which the gate doesn't run, checks
-full-size ones with unzip.
+saves each part is only tested. So are the ZIP format, against Python's, and that a picture is
+refused only if no part could hold it. The page tests use small parts, and compare every pixel of a
+lap. slow/long_lap.py, which the gate doesn't run, checks full-size ones with unzip.
 
 **Opening a saved house gives back exactly the design that was saved.** That's proved of the file's
 writer and reader, for any design whose names fit the Name field (house_file.stet). The browser
 keeps a name within that field's limit.
 
 **No file gives a house that breaks the page's rules.** It's proved that a file opens only as the
-design that it spells out, and that this keeps every limit. That a bad file gets its message and no
-panic, and leaves the work and Undo alone, is only tested.
+design that it spells out, and that this keeps the limits on rooms, pieces, twist, lap and rate. The
+check on names is only tested. So is that a bad file gets its message and no panic, and leaves the
+work and Undo alone.
 
 **These rules are only tested:**
 
