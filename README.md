@@ -7,12 +7,20 @@ or as numbered PNGs for a video editor.
 It's written in Stet, whose pages are experimental, and it has been tried only in Chromium.
 `stet run --watch` serves it, and `stet release` writes it to site/dist/.
 
+## Open question
+
+**Is a lap that goes twice around what's wanted for an odd number of reversed frames?** Once around
+such a loop ends on the mirror image of the first frame, and the frame after the last has to be
+exactly the first. So the lap goes around twice, in the seconds that Lap gives. The zoom is then
+twice as fast, and the other choice would be a lap of twice as many seconds.
+
 ## Using it
 
 - **Furnish.** Open a room, and add pieces from the buttons below it. Drag one, or move it with the
   arrow keys. Its square handle resizes it, and the one on top turns it. Tab selects each piece in
   turn, and Enter goes to its settings.
 - **Link.** Click a frame, and choose the room that it shows, which may be the one that it hangs in.
+- **Reverse.** A frame's "Reversed" switch swaps left and right in its picture, as a mirror does.
 - **Fly.** The caption gives the loop, and how much one lap shrinks and turns. If a room has several
   frames that lead back, select the one you want and press "Fly through this one".
 - **Twist.** Turn the dial, for up to three spirals either way.
@@ -28,6 +36,21 @@ another tab changes the house. Each press of an arrow key counts as one.
 
 The frame that the zoom goes through is drawn in front of everything else, since anything over the
 vanishing point would grow to fill the screen. Removing a room empties the frames that showed it.
+
+### Reversed frames
+
+- Left and right are the frame's own, so they turn with it. The frame keeps its place, size, turn
+  and look, and its room is still edited the right way round.
+- Everything in the picture is reversed, including what its frames and mirrors show, so two
+  reversals cancel. The screen, the workshop and all that's saved agree on which way round it is.
+- Only frames have the switch. It's off for a new one, and in examples, older work and older files.
+  It stays as it is when the frame is moved, restyled, emptied or given another room. Each press is
+  one step of Undo, and it's kept with the work and in the house's file.
+- The switch has no say in which frames the zoom takes. The caption gives the turn that you see, so
+  inside a reversed picture a clockwise turn counts as counterclockwise.
+- If an odd number of the zoom's frames are reversed, a lap goes twice around the loop, and the
+  caption says so. The second time undoes the first one's turn, so the lap doesn't turn. Each arm of
+  a spiral is a whole lap, and so has every room once each way round.
 
 ### Taking a lap to a video editor
 
@@ -49,9 +72,9 @@ vanishing point would grow to fill the screen. Removing a room empties the frame
 
 Every ZIP holds room-inside-itself.json, which is the whole design, and Save offers it alone too.
 "Open a house…", under "Start from", reads one back as a step of Undo, and asks before it replaces
-your own work. A file that isn't a house, has a field that the page doesn't know, or breaks any of
-the page's limits is refused before any question, and changes nothing. So is one of over 10 MB,
-which is several hundred times the size of any house.
+your own work. A file that isn't a house, has a field that the page doesn't know, reverses a piece
+that isn't a frame, or breaks any of the page's limits is refused before any question, and changes
+nothing. So is one of over 10 MB, which is several hundred times the size of any house.
 
 ## Limits
 
