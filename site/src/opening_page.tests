@@ -1,6 +1,8 @@
-import test_tabs { BrowserTab, css, role, wait }
+import crc
+import test_tabs { BrowserTab, becomes_true, css, role, wait }
 import ./design { Design }
 import ./examples { Example, three_rooms }
+import ./png_reader { pixels_of }
 import ./samples { bad_files, small_file }
 import ./visitor { counter, kept_design, open_stopped, route }
 
@@ -61,6 +63,22 @@ test "a saved house opens with all of its design, as one step of Undo" {
   open_file(tab, "house.json")
   tab.click("Replace them")
   expect kept_design(tab) == expected
+}
+
+// The page saved this, and painted the still below, before a frame could be reversed.
+const older_file: [u8] = embed "golden/before_reversing.json"
+
+test "an older file opens, and its still has the pixels that it had" {
+  set_time_limit(120s)
+  tab = open_stopped()
+  tab.add_file("older.json", "application/json", older_file)
+  open_file(tab, "older.json")
+  expect kept_design(tab) == Design { house: three_rooms(), twist: 1, format: :tall }
+  tab.type("Moment", "200")
+  tab.click("Save")
+  tab.click("1080 × 1920")
+  expect becomes_true(10s, () => tab.is_visible("Saved room-inside-itself.png."))
+  expect crc.crc32(0, pixels_of(tab.downloads()[0].body)) == 4033248889
 }
 
 test "a bad file gets a message and no question, and changes nothing" {
