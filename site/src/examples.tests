@@ -22,3 +22,7 @@ test checksum {
   :gallery     => 2798636599
   :empty       => 4018614075
 }
+
+test "no example has a reversed frame" (example: Example) {
+  expect example.design().house.rooms.all(room => room.pieces.all(piece => not piece.is_reversed))
+}

@@ -1,4 +1,4 @@
-import ./samples { frame_of, linked }
+import ./samples { frame_of, house_of, linked }
 
 test "removing a room empties its pictures, and the others keep their rooms" {
   var house = linked([[0, 1, 2], [0], [1, 2]])
@@ -40,4 +40,11 @@ test "a saved house reads back, unless a frame shows a room that it lacks" {
   saved = json.encode(house)
   expect json.try_decode<House>(saved) == house
   expect json.try_decode<House>(saved.replace(`"shows":1`, `"shows":2`)) is none
+}
+
+test "a frame stays reversed when its room is removed or renumbered" {
+  var house = house_of([[], [], [frame_of(0).reversed(), frame_of(1).reversed(), frame_of(1)]])
+  house.remove_room(0)
+  expect house.rooms[1].pieces.map(piece => piece.shows) == [none, some(0), some(0)]
+  expect house.rooms[1].pieces.map(piece => piece.is_reversed) == [true, true, false]
 }

@@ -1,6 +1,7 @@
 import ./examples { Example }
 import ./picture { Instant, paint }
-import ./samples { bad_files, linked, small_file, small_house }
+import ./piece { Kind, Piece, Pose }
+import ./samples { bad_files, house_of, linked, small_file, small_house }
 
 test "each example reads back, and so does the largest house" {
   largest = Design { house: linked(List.filled(6, List.filled(24, 5))) }
@@ -30,4 +31,12 @@ test "a name may be as long as the Name field allows, and no longer" {
   expect read(small_file.replace("Study", longest)) is some(design)
     and design.house.rooms[0].name == longest
   expect read(small_file.replace("Study", "{longest}!")) is none
+}
+
+test "a file may reverse a frame, even an empty one, and no other kind of piece" {
+  kind = Kind.all[each(0..12)]
+  plain = write(Design { house: house_of([[Piece(kind, Pose { size: 20 })]]) })
+  reversed = read(plain.replace(`"is_reversed":false`, `"is_reversed":true`))
+  expect read(plain) is not none
+  expect reversed?.house.rooms[0].pieces[0].is_reversed == if kind == :frame { true } else { none }
 }

@@ -199,6 +199,57 @@ test "a mirror shows the room that it hangs in, the other way round" {
   expect left_red < 120 and right_red > 180
 }
 
+// The color at a point of the first room, which is painted at 800 by 600.
+fn color_at(house: House, point: Point) -> Color {
+  color_seen(interiors(house), Ray { room: 0, point, pixel: 1.0 })
+}
+
+test "a reversed picture swaps its frame's own left and right, with all that's in it" (
+  pose: Pose,
+  x: i8,
+  y: i8,
+) {
+  parlor: List<Piece> = [
+    frame_of(2, Pose { x: 180, size: 40, turn: 20 }).reversed(each(false, true)),
+    Piece(:mirror, Pose { x: -200, size: 50 }),
+  ]
+  attic: List<Piece> = [Piece(:cat, Pose { x: -200, size: 80 })]
+  frame = frame_of(1, pose)
+  (plain, reversed) =
+    (house_of([[frame], parlor, attic]), house_of([[frame.reversed()], parlor, attic]))
+
+  // The odd numbers keep a point off the edges of the grid's cells.
+  (across, down) = (F64(x) * 3.01 + 0.37, F64(y) * 2.01 + 0.21)
+  here = color_at(reversed, frame.placement().apply(Point(across, down)))
+  there = color_at(plain, frame.placement().apply(Point(-across, down)))
+  gap = here - there
+  expect gap.red.abs() + gap.green.abs() + gap.blue.abs() < 0.001
+}
+
+test "two reversals cancel" {
+  frame = frame_of(1, Pose { size: 80 })
+  attic: List<Piece> = [Piece(:cat, Pose { x: -200, size: 80 })]
+  [plain, once, twice] = [(false, false), (true, false), (true, true)].map(((outer, inner)) => {
+    house = house_of([[frame.reversed(outer)], [frame.showing(2).reversed(inner)], attic])
+    color_at(house, Point(-128, 40))
+  }) else panic("there are three")
+
+  expect twice == plain and once != plain
+}
+
+test "reversing a frame changes nothing outside its picture" {
+  frame = frame_of(1, Pose { x: 100, size: 50 }).styled(each(0..4))
+  parlor: List<Piece> = [Piece(:cat, Pose { x: -200, size: 80 })]
+  shot = Shot { subject: :room(0), width: 160, height: 120 }
+  plain = paint(house_of([[frame], parlor]), shot, 0, 120)
+  reversed = paint(house_of([[frame.reversed()], parlor]), shot, 0, 120)
+  expect plain != reversed
+  for i, byte in plain {
+    (x, y) = (i / 4 % 160, i / 4 / 160)
+    if not (60 <= x < 140 and 30 <= y < 90) { expect reversed[i] == byte }
+  }
+}
+
 test "a room full of the largest frames is painted, though it holds more rooms than could be listed" {
   house = house_of([List.filled_by(24, i => frame_of(0, Pose { x: 3 * i - 36, size: 80 }))])
   expect paint(house, zoom_at(5, 1.0), 0, 90).size == 4 * 120 * 90

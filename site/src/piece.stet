@@ -40,9 +40,11 @@ pub type Piece {
   pub readonly style: Style = 0,
   // The position in the house of the room that a frame contains. An empty frame has none.
   pub readonly shows: Int? = none,
+  // Whether a frame shows its room with left and right swapped.
+  pub readonly is_reversed: Bool = false,
 }
   claim fits(@kind, @pose)
-  claim @kind == :frame or @shows is none
+  claim @kind == :frame or (@shows is none and not @is_reversed)
 
 pub Piece is Json
 
@@ -81,19 +83,40 @@ fn fitted(kind: Kind, wanted: Pose) -> Pose {
 }
 
 pub fn Piece.new(kind: Kind, pose: Pose, style: Style = 0) -> Piece {
+  claim not result.is_reversed
+
   Piece { kind, pose: fitted(kind, pose), style }
 }
 
-pub fn Piece.posed(self, pose: Pose) -> Piece { Piece { ..self, pose: fitted(@kind, pose) } }
+pub fn Piece.posed(self, pose: Pose) -> Piece {
+  claim result.is_reversed == @is_reversed
 
-pub fn Piece.styled(self, style: Style) -> Piece { Piece { ..self, style } }
+  Piece { ..self, pose: fitted(@kind, pose) }
+}
+
+pub fn Piece.styled(self, style: Style) -> Piece {
+  claim result.is_reversed == @is_reversed
+
+  Piece { ..self, style }
+}
 
 // Only a frame can show a room, so any other piece stays as it is.
 pub fn Piece.showing(self, room: Int?) -> Piece {
+  claim result.is_reversed == @is_reversed
+
   Piece { ..self, shows: if @kind == :frame { room } else { none } }
 }
 
-// Maps the piece's drawing into its room. For a frame, that also places the room that it shows.
+// Only a frame can be reversed, so any other piece stays as it is.
+pub fn Piece.reversed(self, is_reversed: Bool = true) -> Piece {
+  claim result.is_reversed == (@kind == :frame and is_reversed)
+  claim (result.kind, result.pose, result.style, result.shows) == (@kind, @pose, @style, @shows)
+
+  Piece { ..self, is_reversed: @kind == :frame and is_reversed }
+}
+
+// Maps the piece's drawing into its room. For a frame, that also places the room that it shows,
+// after any reversal.
 pub fn Piece.placement(self) -> Similarity {
   Similarity {
     factor: Point.polar(F64(@pose.size) / 100.0, F64(@pose.turn).to_radians()),

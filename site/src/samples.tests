@@ -55,6 +55,7 @@ pub fn bad_files() -> List<(Text, List<u8>)> {
     ("turn of 181", altered(`"turn":0`, `"turn":181`)),
     ("style of 4", altered(`"style":0`, `"style":4`)),
     ("cat that shows a room", altered("frame", "cat")),
+    ("reversed cat", altered(small_frame, `{"kind":"cat","pose":{"size":20},"is_reversed":true}`)),
     ("long name", altered("Study", "W".repeat(21))),
     ("name of two lines", altered("Study", `Stu\ndy`)),
     ("damaged field", altered("pieces", "piecez")),

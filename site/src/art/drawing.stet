@@ -7,6 +7,7 @@ import ./figure { Figure }
 pub type Trim = whole | inside(Figure) | outside(Figure)
 
 // The room that's seen through a shape. `inward` maps a point into it, before any mirror flips it.
+// A reversed frame counts as a mirror.
 pub data Opening { room: Int, is_mirror: Bool = false, inward: Similarity = Similarity {} }
 
 pub type Shape {

@@ -15,7 +15,7 @@ fn border(width: F64) -> Figure {
 }
 
 // Nothing may be drawn over the picture, or it would cover the screen as the camera went through.
-pub fn frame(edit art: Drawing, style: Style, shows: Int?) {
+pub fn frame(edit art: Drawing, style: Style, shows: Int?, is_reversed: Bool) {
   finish = finishes[style]
   art.fill(box(-456, -336, 470, 384), shadow, opacity: 0.5, blur: 50)
   art.fill(border(56), finish.darker(0.2), to: finish.darker(0.45))
@@ -28,7 +28,7 @@ pub fn frame(edit art: Drawing, style: Style, shows: Int?) {
   if style == 0 { carve(edit art, finish) }
 
   if shows is some(room) {
-    art.open(border(0), Opening { room })
+    art.open(border(0), Opening { room, is_mirror: is_reversed })
   } else {
     art.fill(border(0), hex(0xd8c8a8), to: hex(0xeee2c8))
   }

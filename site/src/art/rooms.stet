@@ -22,7 +22,7 @@ pub fn draw_room(room: Room, position: Int, way_in: Int?) -> Drawing {
 pub fn draw_piece(piece: Piece, room: Int) -> Drawing {
   var art = Drawing()
   match piece.kind {
-    :frame => frames.frame(edit art, piece.style, piece.shows)
+    :frame => frames.frame(edit art, piece.style, piece.shows, piece.is_reversed)
     :mirror => frames.mirror(edit art, piece.style, room)
     :window => window(edit art, piece.style)
     :shelf => shelves.shelf(edit art, piece.style)
