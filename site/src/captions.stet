@@ -19,7 +19,13 @@ pub fn lap(flight: Flight) -> Text {
 
   way = if flight.turn > 0 { "clockwise" } else { "counterclockwise" }
   turning = if flight.turn == 0 { "doesn't turn" } else { "turns {flight.turn.abs()}° {way}" }
-  "Each lap shrinks {times}× and {turning}."
+  twice = if flight.goes_twice {
+    " It goes around twice, since once would end reversed."
+  } else {
+    ""
+  }
+
+  "Each lap shrinks {times}× and {turning}.{twice}"
 }
 
 pub fn twist(notch: Int) -> Text {

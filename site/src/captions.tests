@@ -1,5 +1,6 @@
+import ./house { Place }
 import ./piece { Pose }
-import ./samples { frame_of, house_of }
+import ./samples { attic_frame, frame_of, house_of, parlor_frame, small_attic_frame, study_frame }
 
 fn lap_through(poses: [Pose]) -> Text {
   rooms = List.filled_by(poses.size, i => List.filled(1, frame_of((i + 1) % poses.size, poses[i])))
@@ -10,6 +11,24 @@ test "a lap is described by its shrinking and turning" {
   expect lap_through([Pose { size: 40, turn: -30 }])
     == "Each lap shrinks 2.5× and turns 30° counterclockwise."
   expect lap_through([Pose { size: 10 }; 6]) == "Each lap shrinks 1,000,000× and doesn't turn."
+}
+
+fn lap_reversing(frames: [Place]) -> Text {
+  lap(Flight.through(samples.three_rooms_reversing(frames)) else panic("it's a ring"))
+}
+
+// The three big frames are turned 0°, -7° and 12°.
+test lap_reversing {
+  [small_attic_frame]         => "Each lap shrinks 16.9× and turns 5° clockwise."
+  [study_frame, parlor_frame] => "Each lap shrinks 16.9× and turns 19° clockwise."
+  [parlor_frame, attic_frame] => "Each lap shrinks 16.9× and turns 19° counterclockwise."
+  [study_frame, attic_frame]  => "Each lap shrinks 16.9× and turns 5° counterclockwise."
+}
+
+test "with an odd number of reversed frames, the caption gives both times around" {
+  frames = [study_frame, parlor_frame, attic_frame]
+  expect lap_reversing(each(frames[..1], frames[1..2], frames[2..], frames[..]))
+    == "Each lap shrinks 285× and doesn't turn. It goes around twice, since once would end reversed."
 }
 
 test "the time that's left goes by the pictures of this run, and not the whole lap's" {

@@ -4,6 +4,9 @@
 // point without end, inward and outward. If each point is replaced by the logarithm of its offset
 // from there, a lap becomes a plain step, called the stride. Flying is sliding along the stride,
 // and twisting is leaning the plane so that a walk around the point also takes whole strides.
+//
+// If an odd number of the loop's frames are reversed, once around it ends on the mirror image of
+// where it began, which no sliding can reach. A lap then goes around twice.
 import math { tau }
 import ./house { House, Place }
 import ./loops
@@ -13,8 +16,9 @@ import ./plane { Point, Similarity, least_turn }
 // A twist leaves this offset where it is, so the floor stays at the bottom of the picture.
 const twist_pivot = Point(0.0, 260.0)
 
-// A frame of the loop, with the map from the room where it hangs into the room that it shows.
-data Gate { shows: Int, inward: Similarity }
+// A frame of the loop, with the map from the room where it hangs into the room that it shows,
+// before any reversal.
+data Gate { shows: Int, inward: Similarity, is_reversed: Bool }
 
 pub type Flight {
   pub readonly frames: List<Place>,
@@ -22,8 +26,11 @@ pub type Flight {
   pub readonly shrink: F64,
   pub readonly turn: Int,
   pub readonly vanishing_point: Point,
+  pub readonly goes_twice: Bool,
   start: Int,
   gates: List<Gate>,
+  // How once around the loop shrinks and turns the starting room, after any reversal.
+  round_factor: Point,
 }
   // The gates make a ring from the starting room, in which each opens onto the next one's room.
   claim 0 < @gates.size and @gates.size == @frames.size and @frames[0].room == @start
@@ -40,6 +47,7 @@ pub spec fn Flight.is_loop_of(self, house: House) -> Bool {
       house.piece_at(@frames[i]) is some(frame)
         and frame.kind == :frame
         and frame.shows == gate.shows
+        and frame.is_reversed == gate.is_reversed
         and identical(gate.inward, frame.placement().inverse())
     }
 }
@@ -51,6 +59,10 @@ pub spec fn Flight.visits(self, room: Int) -> Bool {
 // What a pixel sees: a point of a room, and the step from there to what the next pixel sees.
 pub data Sight { room: Int, point: Point, step: Point }
 
+fn Sight.mirrored(self) -> Sight {
+  Sight { room: @room, point: @point.mirrored(), step: @step.mirrored() }
+}
+
 // Returns none if no frames lead back to the starting room.
 pub fn Flight.through(house: House) -> Flight? {
   claim if result is some(flight) { loops.leads_back(house, house.start, flight.frames) }
@@ -61,17 +73,29 @@ pub fn Flight.through(house: House) -> Flight? {
 
   frames = try loops.find_loop(house)
   proof loops.frames_link_up(house, house.start, frames)
-  var lap = Similarity {}, turn = 0, gates = List<Gate>()
+  var round = Similarity {}, turn = 0, is_reversed = false, gates = List<Gate>()
   for place in frames {
     frame = house.rooms[place.room].pieces[place.piece]
     shows = frame.shows else panic("a loop has no empty frame")
-    lap = lap.after(frame.placement())
-    turn += frame.pose.turn
-    gates.push(Gate { shows, inward: frame.placement().inverse() })
+    placement = frame.placement()
+    round = round.after(if is_reversed { placement.mirrored() } else { placement })
+    turn += if is_reversed { -frame.pose.turn } else { frame.pose.turn }
+    if frame.is_reversed { is_reversed = not is_reversed }
+    gates.push(Gate { shows, inward: placement.inverse(), is_reversed: frame.is_reversed })
   }
 
-  shrink = 1.0 / lap.factor.length()
-  Flight { frames, shrink, turn, vanishing_point: lap.fixed_point(), start: house.start, gates }
+  // A second round is the first one's mirror image, and so takes back its turn.
+  lap = if is_reversed { round.after(round.mirrored()) } else { round }
+  Flight {
+    frames,
+    shrink: 1.0 / lap.factor.length(),
+    turn: if is_reversed { 0 } else { turn },
+    vanishing_point: lap.fixed_point(),
+    goes_twice: is_reversed,
+    start: house.start,
+    gates,
+    round_factor: round.factor,
+  }
 }
 
 // The position in this room of the frame that the flight goes through.
@@ -161,8 +185,17 @@ pub fn Flight.sight(self, point: Point, pixel: F64, radius: F64, phase: F64, lea
 
   // Every lap looks the same, so choose one at which the starting room holds all those pixels.
   excess = logarithm.x + ((1.0 + stretch.length() * radius) / clearance(@vanishing_point)).ln()
-  seen = (logarithm + @stride() * (excess / @shrink.ln()).ceil()).exp()
-  @deepest(Sight { room: @start, point: @vanishing_point + seen, step: seen * stretch }, radius)
+  laps = excess / @shrink.ln()
+  var seen = (logarithm + @stride() * laps.ceil()).exp()
+  var step = seen * stretch
+
+  // Two rounds can shrink an offset so far that it's lost when it's added to the vanishing point.
+  // So if the starting room holds those pixels a round further in too, begin there.
+  if @goes_twice and laps.ceil() - laps >= 0.5 {
+    (seen, step) = ((seen / @round_factor).mirrored(), (step / @round_factor).mirrored())
+  }
+
+  @deepest(Sight { room: @start, point: @vanishing_point + seen, step }, radius)
 }
 
 fn Flight.deepest(self, outer: Sight, radius: F64) -> Sight {
@@ -179,6 +212,7 @@ fn Flight.deepest(self, outer: Sight, radius: F64) -> Sight {
       step = gate.inward.factor * sight.step
       if not (clearance(point) > step.length() * radius) { return sight }
       sight = Sight { room: gate.shows, point, step }
+      if gate.is_reversed { sight = sight.mirrored() }
     }
   }
 }

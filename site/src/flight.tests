@@ -26,6 +26,21 @@ test "a lap multiplies the frames' sizes and adds their turns" {
   expect (flight.vanishing_point - Point(800.0 / 9.0, 40.0)).length() < 1e-9
 }
 
+test "a lap through one reversed frame goes around twice, and doesn't turn" {
+  frame = frame_of(0, Pose { x: 90, y: 30, size: 50, turn: 90 }).reversed()
+  flight = Flight.through(house_of([[frame]])) else panic("it's a loop")
+  expect flight.goes_twice and flight.shrink.is_near(4.0, 1e-12) and flight.turn == 0
+
+  // The frame takes (x, y) to (90 - y / 2, 30 - x / 2).
+  expect (flight.vanishing_point - Point(100.0, -20.0)).length() < 1e-9
+}
+
+test "halfway down a reversed frame, its room fills the screen the other way round" {
+  house = house_of([[frame_of(0, Pose { y: -30, size: 40 }).reversed()]])
+  seen = see(Flight.through(house) else panic("it's a loop"), Point(-390.0, 280.0), 0.5, 0.0)
+  expect are_alike(seen, Sight { room: 0, point: Point(390.0, 280.0), step: Point(-1.0, 0.0) })
+}
+
 test "there's no flight without a way back" { expect Flight.through(linked([[1], [1]])) is none }
 
 test "the flight begins with the starting room as it is" {
@@ -52,6 +67,7 @@ test "any loop is found, and measured" (plan: Plan) {
   ring = Ring(plan, each(1..=6))
   flight = ring.flight()
   expect flight.frames == ring.frames and flight.turn == ring.turn()
+  expect flight.goes_twice == (ring.lap() != ring.frames)
   expect (flight.shrink / ring.shrink()).is_near(1.0, 1e-12)
   expect (flight.vanishing_point - ring.vanishing_point()).length() < 1e-9
 }
@@ -62,6 +78,20 @@ test "the camera matches a plain model" (plan: Plan, x: i8, y: i8, moment: u8) {
   for radius in [1.503, 17.003] {
     seen = flight.sight(point, 1.0, radius, phase, flight.lean(0.0))
     expect are_alike(seen, ring.plain_sight(point, radius, phase))
+  }
+}
+
+test "the largest still is true to a thousandth of a pixel, even a trillion times down" {
+  var hangings = [Hanging { x: 104, y: -77, size: 10, turn: 25 }; 6]
+  hangings[each(0..6)].is_reversed = true
+  ring = Ring(Plan { hangings }, 6)
+  (flight, pixel) = (ring.flight(), 800.0 / 7680.0)
+  expect (flight.shrink / 1e12).is_near(1.0, 1e-12)
+  for moment in 0..48 {
+    phase = F64(moment) / 48.0
+    seen = flight.sight(on_screen(-100, 90), pixel, 1.503, phase, flight.lean(0.0))
+    plain = ring.plain_sight(on_screen(-100, 90), 1.503 * pixel, phase)
+    expect are_alike(seen, Sight { ..plain, step: plain.step * pixel })
   }
 }
 
@@ -93,7 +123,9 @@ test "a whole twist has no seam, though half of one has" (plan: Plan) {
 
 test "the steepest, shallowest and most turned loops have no jump or seam" {
   hanging = Hanging { x: 127, y: -128, size: each(10, 80), turn: each(-180, 0, 179, 180) }
-  flight = Ring(Plan { hangings: [hanging; 6] }, each(1..=6)).flight()
+  var hangings = [hanging; 6]
+  hangings[0].is_reversed = each(false, true)
+  flight = Ring(Plan { hangings }, each(1..=6)).flight()
   for twist in -3..=3 {
     expect not has_seam(flight, F64(twist))
     for point in [on_screen(-128, 127), flight.vanishing_point + Point(0.3, 0.2)] {
@@ -150,7 +182,12 @@ fn outward_speed(flight: Flight, twist: Int) -> F64 {
   (offset, moment) = (Point(151.3, 20.7), 1e-7)
   now = see(flight, flight.vanishing_point + offset, 0.3, F64(twist))
   next = see(flight, flight.vanishing_point + offset, 0.3 + moment, F64(twist))
-  ((now.point - next.point) / now.step / offset).x / moment
+  var moved = (now.point - next.point) / now.step
+
+  // In a room that's seen reversed, a step down the screen is counterclockwise from one across it.
+  below = see(flight, flight.vanishing_point + offset + Point(0, 1e-4), 0.3, F64(twist))
+  if ((below.point - now.point) / now.step).y < 0.0 { moved.y = -moved.y }
+  (moved / offset).x / moment
 }
 
 test "a lap of 200 degrees still flies forward when the dial is turned its way" {
@@ -221,8 +258,11 @@ test "a twist leaves the floor below the vanishing point where it is" (plan: Pla
 
 test "the picture bends smoothly as the dial turns" (plan: Plan) {
   flight = Ring(plan, each(1..=6)).flight()
-  for i in -225..225 {
-    expect (flight.lean(F64(i + 1) / 75.0) - flight.lean(F64(i) / 75.0)).length() < 0.05
+
+  // A lap that goes around twice is twice as deep, so each notch bends it twice as far.
+  steps = if flight.goes_twice { 150 } else { 75 }
+  for i in -3 * steps..3 * steps {
+    expect (flight.lean(F64(i + 1) / F64(steps)) - flight.lean(F64(i) / F64(steps))).length() < 0.05
   }
 }
 

@@ -16,14 +16,31 @@ fn busy_house() -> House {
   ])
 }
 
+// The busy house, with some of its three frames reversed. The loop's are the first and the last.
+fn busy_house_reversing(frames: [Bool]) -> House {
+  var house = busy_house()
+  for i, (room, piece) in [(0, 0), (1, 0), (1, 1)] {
+    house.replace_piece(Place { room, piece }, house.rooms[room].pieces[piece].reversed(frames[i]))
+  }
+
+  house
+}
+
+const reversals = [
+  [false, false, false],
+  [true, false, false],
+  [false, true, true],
+  [true, false, true],
+]
+
 fn zoom_at(tick: Int, twist: F64) -> Shot {
   Shot { subject: :zoom(Instant { tick, ticks_per_lap: 100, twist }), width: 120, height: 90 }
 }
 
 // Leaves out the edges, where a frame is just going out of sight as a lap ends.
-fn middle_at(tick: Int, twist: F64) -> List<u8> {
+fn middle_at(house: House, tick: Int, twist: F64) -> List<u8> {
   var middle = List<u8>()
-  for row in paint(busy_house(), zoom_at(tick, twist), 5, 85).chunks(4 * 120) {
+  for row in paint(house, zoom_at(tick, twist), 5, 85).chunks(4 * 120) {
     middle.extend(row[4 * 5..4 * 115])
   }
 
@@ -31,14 +48,15 @@ fn middle_at(tick: Int, twist: F64) -> List<u8> {
 }
 
 test "the step from the last frame to the first is like any other" {
+  house = busy_house_reversing(reversals[each(0..4)])
   twist = each(0.0, 1.0, -2.0)
   [before, last, first] =
-    [98, 99, 0].map(tick => middle_at(tick, twist)) else panic("there are three")
+    [98, 99, 0].map(tick => middle_at(house, tick, twist)) else panic("there are three")
   expect 0.9 < difference(last, first) / difference(before, last) < 1.1
 }
 
 test "a camera that really flies the whole lap sees the first frame" {
-  house = busy_house()
+  house = busy_house_reversing(reversals[each(0..4)])
   flight = Flight.through(house) else panic("it has a loop")
   twist = each(0.0, 1.0, -2.0)
   camera = Camera {
@@ -141,6 +159,16 @@ test "the picture matches a slow model that twists each pixel by itself" {
 
   // A straight run moves an edge by a small part of a pixel.
   expect difference(paint(house, shot, y, y + 1), plain_row(house, drawings, shot, y)) < 0.2
+}
+
+// How far a straight run moves a row's colors depends on the edges in it, so this takes many rows.
+test "a picture with reversed frames matches the slow model" {
+  house = busy_house_reversing(reversals[each(1..4)])
+  drawings = [draw_room(house.rooms[0], 0, 0), draw_room(house.rooms[1], 1, 1)]
+  shot = Shot { ..zoom_at(each(40, 90), each(0.0, 1.0, -3.0)), width: 640, height: 480 }
+  rows = List.filled_by(8, i => 15 + 60 * i)
+  painted = rows.flat_map(y => paint(house, shot, y, y + 1))
+  expect difference(painted, rows.flat_map(y => plain_row(house, drawings, shot, y))) < 0.2
 }
 
 // Each room has just one frame, so no pixel straddles two.

@@ -12,6 +12,9 @@ pub fn Point.polar(length: F64, angle: F64) -> Point { Point(angle.cos(), angle.
 pub fn Point.length(self) -> F64 { (@x * @x + @y * @y).sqrt() }
 pub fn Point.angle(self) -> F64 { @y.atan2(@x) }
 
+// Swaps left and right.
+pub fn Point.mirrored(self) -> Point { Point(-@x, @y) }
+
 pub fn Point.times(self, other: Point) -> Point {
   Point(@x * other.x - @y * other.y, @x * other.y + @y * other.x)
 }
@@ -36,6 +39,12 @@ pub fn Similarity.after(self, inner: Similarity) -> Similarity {
 pub fn Similarity.inverse(self) -> Similarity {
   factor = Point(1.0, 0.0) / @factor
   Similarity { factor, offset: -(factor * @offset) }
+}
+
+// This map as it looks in a mirror, where it moves things to the other side and turns the other
+// way.
+pub fn Similarity.mirrored(self) -> Similarity {
+  Similarity { factor: Point(@factor.x, -@factor.y), offset: @offset.mirrored() }
 }
 
 // The one point that a shrinking map leaves where it is.

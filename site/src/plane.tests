@@ -24,3 +24,9 @@ test "exp undoes ln" (x: i8, y: i8) {
   point = Point(F64(x) + 0.5, F64(y))
   expect (point.ln().exp() - point).length() < 1e-12
 }
+
+test "a mirrored map does to a point's mirror image what the map does to the point" {
+  expect Point(4.0, 2.0).mirrored() == Point(-4.0, 2.0)
+    and quarter.apply(Point(4.0, 2.0)) == Point(9.0, 2.0)
+  expect quarter.mirrored().apply(Point(-4.0, 2.0)) == Point(-9.0, 2.0)
+}

@@ -8,7 +8,7 @@ import ./samples { frame_of, house_of }
 
 pub type Percent = Int where 10 <= it <= 80
 pub type Degrees = Int where -180 <= it <= 180
-pub data Hanging { x: i8 = 0, y: i8 = 0, size: Percent, turn: Degrees = 0 }
+pub data Hanging { x: i8 = 0, y: i8 = 0, size: Percent, turn: Degrees = 0, is_reversed: Bool = false }
 
 // How each frame hangs, and a seed for the order of the rooms and what else is in them.
 pub data Plan { hangings: [Hanging; 6], seed: u16 = 0 }
@@ -30,10 +30,10 @@ pub fn Ring.new(plan: Plan, length: Int) -> Ring {
       }
     }
 
-    Hanging { x, y, size, turn } = plan.hangings[i]
+    Hanging { x, y, size, turn, is_reversed } = plan.hangings[i]
     frames.push(Place { room, piece: rooms[room].size })
     pose = Pose { x: 3 * Int(x), y: 3 * Int(y), size, turn }
-    rooms[room].push(frame_of(order[(i + 1) % length], pose))
+    rooms[room].push(frame_of(order[(i + 1) % length], pose).reversed(is_reversed))
   }
 
   for dead_end in order[length..] { rooms[dead_end].push(frame_of(dead_end)) }
@@ -44,9 +44,27 @@ pub fn Ring.new(plan: Plan, length: Int) -> Ring {
 
 pub fn Ring.flight(self) -> Flight { Flight.through(@house) else panic("a ring has a loop") }
 
-fn Ring.pieces(self) -> List<Piece> { @frames.map(it => @house.rooms[it.room].pieces[it.piece]) }
+fn Ring.frame_at(self, place: Place) -> Piece { @house.rooms[place.room].pieces[place.piece] }
 
-pub fn Ring.turn(self) -> Int { @pieces().sum(frame => frame.pose.turn) }
+// A lap goes on around the loop until its reversals have canceled.
+pub fn Ring.lap(self) -> List<Place> {
+  var lap = @frames
+  while lap.count(place => @frame_at(place).is_reversed) % 2 != 0 { lap += @frames }
+
+  lap
+}
+
+fn Ring.pieces(self) -> List<Piece> { @lap().map(place => @frame_at(place)) }
+
+// Inside a reversed picture, a clockwise turn counts as counterclockwise.
+pub fn Ring.turn(self) -> Int {
+  var inside = 0
+  for frame in reverse @pieces() {
+    inside = frame.pose.turn + if frame.is_reversed { -inside } else { inside }
+  }
+
+  inside
+}
 
 pub fn Ring.shrink(self) -> F64 {
   var shrink = 1.0
@@ -55,45 +73,61 @@ pub fn Ring.shrink(self) -> F64 {
   shrink
 }
 
-// Carries a sight out through the loop's first `count` frames, into the starting room.
-fn Ring.outward(self, inner: Sight, count: Int) -> Sight {
-  var point = inner.point, step = inner.step
-  for frame in reverse @pieces()[..count] {
-    point = frame.placement().apply(point)
+// Carries a step out through these frames, from the room that the last one shows.
+fn step_outward(inner: Point, frames: [Piece]) -> Point {
+  var step = inner
+  for frame in reverse frames {
+    if frame.is_reversed { step.x = -step.x }
     step = frame.placement().factor * step
   }
 
-  Sight { room: @house.start, point, step }
+  step
+}
+
+fn step_inward(outer: Point, frame: Piece) -> Point {
+  step = outer / frame.placement().factor
+  if frame.is_reversed { Point(-step.x, step.y) } else { step }
+}
+
+fn point_outward(inner: Point, frames: [Piece]) -> Point {
+  var point = inner
+  for frame in reverse frames {
+    if frame.is_reversed { point.x = -point.x }
+    point = frame.placement().apply(point)
+  }
+
+  point
 }
 
 pub fn Ring.vanishing_point(self) -> Point {
-  var sight = Sight { room: @house.start, point: Point {}, step: Point {} }
-  for _ in 0..200 / @frames.size { sight = @outward(sight, @frames.size) }
+  frames = @pieces()
+  var point = Point {}
+  for _ in 0..200 / @frames.size { point = point_outward(point, frames) }
 
-  sight.point
+  point
 }
 
-fn is_in_room(sight: Sight, radius: F64) -> Bool {
-  margin = radius * sight.step.length()
-  sight.point.x.abs() + margin < 400.0 and sight.point.y.abs() + margin < 300.0
+fn is_in_room(point: Point, margin: F64) -> Bool {
+  point.x.abs() + margin < 400.0 and point.y.abs() + margin < 300.0
 }
 
 // What a pixel sees with no twist: the screen shrinks and turns steadily about the vanishing point.
+// It goes by its offset from there, which keeps its digits however small it gets.
 pub fn Ring.plain_sight(self, point: Point, radius: F64, phase: F64) -> Sight {
-  center = @vanishing_point()
-  step = Point.polar(@shrink().pow(-phase), F64(@turn()).to_radians() * phase)
-  var sight = Sight { room: @house.start, point: center + (point - center) * step, step }
-  while not is_in_room(sight, radius) { sight = @outward(sight, @frames.size) }
-  loop {
-    for frame in @pieces() {
-      inner = Sight {
-        room: frame.shows else panic("it's on the loop"),
-        point: (sight.point - frame.placement().offset) / frame.placement().factor,
-        step: sight.step / frame.placement().factor,
-      }
+  (center, frames) = (@vanishing_point(), @pieces())
+  var step = Point.polar(@shrink().pow(-phase), F64(@turn()).to_radians() * phase)
+  var offset = (point - center) * step
+  while not is_in_room(center + offset, radius * step.length()) {
+    (offset, step) = (step_outward(offset, frames), step_outward(step, frames))
+  }
 
-      if not is_in_room(inner, radius) { return sight }
-      sight = inner
+  var sight = Sight { room: @house.start, point: center + offset, step }
+  loop {
+    for depth, frame in frames {
+      (offset, step) = (step_inward(offset, frame), step_inward(step, frame))
+      inner = point_outward(center, frames[depth + 1..]) + offset
+      if not is_in_room(inner, radius * step.length()) { return sight }
+      sight = Sight { room: frame.shows else panic("it's on the loop"), point: inner, step }
     }
   }
 }
@@ -103,11 +137,25 @@ pub data Travel { laps: F64 = 0.0, degrees: F64 = 0.0 }
 
 // Measures a path in the starting room. Every lap looks alike, so its steps have to be short.
 pub fn Ring.travel(self, path: [Sight]) -> Travel {
-  (center, shrink, turn) = (@vanishing_point(), @shrink(), F64(@turn()))
-  offsets = path.map(sight => {
-    depth = @frames.find_where(it => it.room == sight.room) else panic("the path left the loop")
-    @outward(sight, depth).point - center
-  })
+  (center, frames, shrink, turn) = (@vanishing_point(), @pieces(), @shrink(), F64(@turn()))
+  var offsets = List<Point>()
+  for sight in path {
+    var choices = List<Point>()
+    for depth, frame in @lap() {
+      if frame.room != sight.room { continue }
+      offset = sight.point - point_outward(center, frames[depth..])
+      choices.push(step_outward(offset, frames[..depth]))
+    }
+
+    // A lap may pass the room twice, and then the step is to whichever is nearer in depth.
+    last = offsets.last() else choices.first() else panic("the path left the loop")
+    nearest = choices.min_by(choice => {
+      laps = (choice / last).length().ln() / shrink.ln()
+      (laps - laps.round()).abs()
+    })
+
+    offsets.push(nearest else panic("the path left the loop"))
+  }
 
   var travel = Travel {}
   for i in 1..offsets.size {

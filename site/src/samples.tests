@@ -1,5 +1,6 @@
 // Houses and helpers for the tests of several files.
-import ./house { House, Theme }
+import ./examples { three_rooms }
+import ./house { House, Place, Theme }
 import ./picture { Instant, Shot, Subject, paint }
 import ./piece { Piece, Pose }
 
@@ -21,6 +22,21 @@ pub fn house_of(rooms: [List<Piece>]) -> House {
 // Each list has the rooms that one room's frames show.
 pub fn linked(rooms: [List<Int>]) -> House {
   house_of(rooms.map(shown => shown.map(room => frame_of(room))))
+}
+
+// These are the frames of "Three rooms". The zoom goes through all but the small one.
+pub const study_frame = Place { room: 0, piece: 8 }
+pub const parlor_frame = Place { room: 1, piece: 7 }
+pub const attic_frame = Place { room: 2, piece: 8 }
+pub const small_attic_frame = Place { room: 2, piece: 9 }
+
+pub fn three_rooms_reversing(frames: [Place]) -> House {
+  var house = three_rooms()
+  for place in frames {
+    house.replace_piece(place, house.rooms[place.room].pieces[place.piece].reversed())
+  }
+
+  house
 }
 
 // One room, with one centered frame of 50% that shows the room itself.
