@@ -34,6 +34,7 @@ h1 em { color: var(--brass) }
 .choices { display: flex; flex-wrap: wrap; gap: 4px; min-width: 0 }
 .choices button { display: block; max-width: 100%; overflow: hidden; text-overflow: ellipsis }
 .choices [aria-pressed="true"] { border-color: var(--brass); color: var(--brass) }
+.reversal { display: flex; align-items: center; justify-self: start; gap: 8px; margin-inline-start: 54px; font-weight: 400 }
 
 /* A control on one line, between its name and its reading. */
 .setting { display: flex; align-items: center; gap: 10px; min-width: 0; font-weight: 400 }

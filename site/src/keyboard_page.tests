@@ -1,19 +1,10 @@
-import test_tabs { BrowserTab, css, role }
+import test_tabs { css, role }
 import ./examples { Example }
 import ./house { Place }
 import ./piece { Pose }
-import ./visitor { kept_design, open_stopped }
+import ./visitor { kept_design, open_stopped, tab_to }
 
 with test_tabs
-
-fn tab_to(tab: BrowserTab, target: Str) {
-  for _ in 0..60 {
-    if tab.is_focused(target) { break }
-    tab.press("tab")
-  }
-
-  expect tab.is_focused(target)
-}
 
 test "the bookcase's size can be reached with the keyboard" {
   tab = open_stopped()

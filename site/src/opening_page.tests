@@ -1,21 +1,15 @@
 import crc
-import test_tabs { BrowserTab, becomes_true, css, role, wait }
+import test_tabs { becomes_true, css, role, wait }
 import ./design { Design }
 import ./examples { Example, three_rooms }
 import ./png_reader { pixels_of }
 import ./samples { bad_files, small_file }
-import ./visitor { counter, kept_design, open_stopped, route }
+import ./visitor { counter, kept_design, open_file, open_stopped, route }
 
 with test_tabs
 
 const question = "Replace your own rooms?"
 const refusal = "That file isn't a house that this page can open. Nothing was changed."
-
-fn open_file(tab: BrowserTab, name: Str) {
-  tab.click("Start from")
-  tab.click("Open a house…")
-  tab.type(css("#house-file"), name)
-}
 
 test "a saved house opens with all of its design, as one step of Undo" {
   set_time_limit(120s)

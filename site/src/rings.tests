@@ -8,7 +8,14 @@ import ./samples { frame_of, house_of }
 
 pub type Percent = Int where 10 <= it <= 80
 pub type Degrees = Int where -180 <= it <= 180
-pub data Hanging { x: i8 = 0, y: i8 = 0, size: Percent, turn: Degrees = 0, is_reversed: Bool = false }
+
+pub data Hanging {
+  x: i8 = 0,
+  y: i8 = 0,
+  size: Percent,
+  turn: Degrees = 0,
+  is_reversed: Bool = false,
+}
 
 // How each frame hangs, and a seed for the order of the rooms and what else is in them.
 pub data Plan { hangings: [Hanging; 6], seed: u16 = 0 }

@@ -27,6 +27,21 @@ pub fn open_stopped() -> BrowserTab {
   tab
 }
 
+pub fn open_file(tab: BrowserTab, name: Str) {
+  tab.click("Start from")
+  tab.click("Open a house…")
+  tab.type(css("#house-file"), name)
+}
+
+pub fn tab_to(tab: BrowserTab, target: Str) {
+  for _ in 0..60 {
+    if tab.is_focused(target) { break }
+    tab.press("tab")
+  }
+
+  expect tab.is_focused(target)
+}
+
 pub fn route(tab: BrowserTab) -> List<Text> { tab.texts(css(".route > *")) }
 
 pub fn counter(tab: BrowserTab) -> Text { tab.texts(css(".counter")).join("") }

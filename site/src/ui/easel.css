@@ -12,5 +12,5 @@ svg { position: absolute; inset: 0; width: 100%; height: 100%; overflow: visible
 
 /* In a short window, the room gives way so that a piece's settings stay in sight. */
 @media (min-width: 861px) {
-  .easel { width: min(100%, max(320px, (100dvh - 440px) * 4 / 3)); margin-inline: auto }
+  .easel { width: min(100%, max(320px, (100dvh - 470px) * 4 / 3)); margin-inline: auto }
 }

@@ -29,7 +29,18 @@ pub view Inspector(piece: Piece, place: Place) {
       <Tool label="Remove piece" icon={icons.trash_2} on.click={furnishing.remove()}/>
       <button class="small ghost" on.click={studio.select(none)}>"Done"</button>
     </header>
-    if piece.kind == :frame { <Contents frame={piece}/> }
+    if piece.kind == :frame {
+      <Contents frame={piece}/>
+      <label class="reversal">
+        <input
+          type="checkbox"
+          role="switch"
+          checked={piece.is_reversed}
+          on.change={furnishing.change(it => it.reversed(checked))}
+        />
+        "Reversed"
+      </label>
+    }
     <label class="setting">
       <span>"Size"</span>
       <input
