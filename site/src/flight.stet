@@ -56,6 +56,39 @@ pub spec fn Flight.visits(self, room: Int) -> Bool {
   any frame in @frames { frame.room == room }
 }
 
+// The frames that one lap goes through, in order.
+spec fn Flight.frames_of_lap(self) -> [Place] {
+  if @goes_twice { @frames + @frames } else { @frames }
+}
+
+spec fn reverses(house: House, place: Place) -> Bool {
+  house.piece_at(place) is some(frame) and frame.is_reversed
+}
+
+// Whether a room is the other way round, when it's seen through all of these frames.
+spec fn ends_reversed(house: House, frames: [Place]) -> Bool {
+  frames.count(place => reverses(house, place)) % 2 == 1
+}
+
+// How far clockwise the last frame is seen to lean. Inside a reversed picture, a clockwise turn
+// counts as counterclockwise.
+spec fn turn_seen(house: House, frames: [Place]) -> Int {
+  outermost = frames.first() else return 0
+  inside = turn_seen(house, frames[1..])
+  (house.piece_at(outermost)?.pose.turn else 0)
+    + if reverses(house, outermost) { -inside } else { inside }
+}
+
+proof fn turns_add_up(house: House, outer: [Place], inner: [Place]) {
+  claim {
+    inside = turn_seen(house, inner)
+    turn_seen(house, outer + inner)
+      == turn_seen(house, outer) + if ends_reversed(house, outer) { -inside } else { inside }
+  }
+
+  if outer.size > 0 { turns_add_up(house, outer[1..], inner) }
+}
+
 // What a pixel sees: a point of a room, and the step from there to what the next pixel sees.
 pub data Sight { room: Int, point: Point, step: Point }
 
@@ -71,10 +104,24 @@ pub fn Flight.through(house: House) -> Flight? {
     every frames: List<Place> { not loops.leads_back(house, house.start, frames) }
   }
 
+  // A lap never ends on the mirror image of its start, and goes around twice only if once would.
+  claim if result is some(flight) {
+    not ends_reversed(house, flight.frames_of_lap())
+      and flight.goes_twice == ends_reversed(house, flight.frames)
+  }
+
+  claim if result is some(flight) { flight.turn == turn_seen(house, flight.frames_of_lap()) }
+
   frames = try loops.find_loop(house)
   proof loops.frames_link_up(house, house.start, frames)
   var round = Similarity {}, turn = 0, is_reversed = false, gates = List<Gate>()
-  for place in frames {
+  for done, place in frames {
+    invariant is_reversed == ends_reversed(house, frames[..done])
+    invariant turn_seen(house, frames) == {
+      inside = turn_seen(house, frames[done..])
+      turn + if is_reversed { -inside } else { inside }
+    }
+
     frame = house.rooms[place.room].pieces[place.piece]
     shows = frame.shows else panic("a loop has no empty frame")
     placement = frame.placement()
@@ -85,6 +132,7 @@ pub fn Flight.through(house: House) -> Flight? {
   }
 
   // A second round is the first one's mirror image, and so takes back its turn.
+  proof turns_add_up(house, frames, frames)
   lap = if is_reversed { round.after(round.mirrored()) } else { round }
   Flight {
     frames,
