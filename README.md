@@ -102,8 +102,8 @@ These are proved (loops.stet, flight.stet, picture.stet, house.stet):
 - A selected frame is judged to have no way back only if it has none.
 
 Where the camera is within a room is only tested, against a plain model, in generated loops of one
-to six rooms that start in any room. That the frames are painted where the camera finds them, and
-what the page says about them, is only tested too.
+to six rooms that start in any room, with any of their frames reversed. That the frames are painted
+where the camera finds them, and what the page says about them, is only tested too.
 
 **The frame after the last is exactly the first.** It's proved that any frame of the animation and
 the one a lap later are the same, byte for byte, at any rate, blurred or not (picture.stet). It's
@@ -112,6 +112,22 @@ rounding, and that the last share completes it (flight.stet). Turning that clock
 logarithms, and is only tested: in those generated loops and at each twist, a full lap arrives where
 it began, and each step goes equally far down, including the one from the last frame to the first.
 That the page's counter and a GIF's frames come round at the end of the lap is only tested too.
+
+**A reversed frame swaps left and right, and two reversals cancel.** These are proved (piece.stet,
+flight.stet):
+
+- Only a frame is ever reversed, even in a file. A new one isn't. Moving it, restyling it or
+  changing its room leaves the switch alone, and the switch leaves those alone.
+- A lap is counted as twice around just when the loop has an odd number of reversed frames, so its
+  count of reversals is always even.
+- The turn that's worked out for a lap is the sum of its frames' turns, where each reversed picture
+  changes the sign of all that are inside it.
+
+The pictures are only tested: that a reversed one is the mirror image of the plain one, that the
+camera really flies that lap, and that the screen, the workshop, a still, a GIF and a numbered
+picture have a cat on the side where it belongs. So is that a frame stays reversed when a room is
+removed. That a house with no reversed frame looks as it did is tested by checksums from before
+there were any, of small pictures of every example and of one full still.
 
 **Nesting stops only when a room is smaller than a pixel.** There's no limit on depth. These are
 proved, the first two for one room at a time (scene.stet, grid.stet):
@@ -172,9 +188,9 @@ work and Undo alone.
   rules paint at every pixel, and the others in 25 rows from the first to the last.
 - **GIFs.** Each of the three sizes is saved and read back, and loops at the lap's length. Every
   frame of the smallest, and one of each other, is compared with what the rules paint for that time.
-- **The page.** The figures in the caption, editing by pointer and by keyboard, Undo and keeping the
-  work. Its canvases are compared with what the rules paint, at twenty points each. That the work
-  outlasts a killed browser has only been tried by hand.
+- **The page.** The figures in the caption, editing by pointer and by keyboard, the Reversed switch,
+  Undo and keeping the work. Its canvases are compared with what the rules paint, at twenty points
+  each. That the work outlasts a killed browser has only been tried by hand.
 
 ## How it's made
 
@@ -187,6 +203,7 @@ work and Undo alone.
 | film, gif/ | A lap as a GIF |
 | numbered, parts, zip | A lap as numbered pictures, in ZIPs |
 | house_file | A design as a file |
+| golden/ | A house that an earlier version saved, for the tests |
 | darkroom | What workers call as Wasm. Their rows are put on a 2D canvas |
 | app, ui/ | All of the vars and views |
 
