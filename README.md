@@ -90,36 +90,41 @@ nothing. So is one of over 10 MB, which is several hundred times the size of any
 
 ## The rules, and how they're checked
 
-The proofs cover calls that return. That painting always ends, and doesn't panic, is only tested.
+The proofs cover the page's calculations. For every rule below, only tests check that the controls
+use those calculations, that the results are shown and saved, and that painting always finishes
+without a crash.
 
 **The zoom follows only frames that lead back to its starting room, and says so if there are none.**
 These are proved (loops.stet, flight.stet, picture.stet, house.stet):
 
-- The chosen frames lead from the starting room back to it, through no room twice. The zoom stays
-  in the starting room, with none chosen, only if no way back exists.
-- The camera's gates are those very frames, in order, and it's never in a room that's off the loop.
-- A room's order of painting has each piece once, with the zoom's frame in front.
+- The chosen frames lead from the starting room back to it, through no room twice. The zoom finds
+  no loop only if there is none.
+- The camera's route is those very frames, in order, and it's never in a room that's off the loop.
+- The order that's worked out for painting a room has each piece once, with the zoom's frame in
+  front.
 - A selected frame is judged to have no way back only if it has none.
 
-Where the camera is within a room is only tested, against a plain model, in generated loops of one
-to six rooms that start in any room, with any of their frames reversed. That the frames are painted
-where the camera finds them, and what the page says about them, is only tested too.
+That the painting keeps to that order, and puts each frame where the camera expects it, is only
+tested. So is where the camera is within a room, which is compared with a simpler camera in random
+loops of one to six rooms, with any start and any frames reversed.
 
-**The frame after the last is exactly the first.** It's proved that any frame of the animation and
-the one a lap later are the same, byte for byte, at any rate, blurred or not (picture.stet). It's
-also proved that each frame moves the camera's clock on by an equal share of the lap, to within
-rounding, and that the last share completes it (flight.stet). Turning that clock into a view takes
-logarithms, and is only tested: in those generated loops and at each twist, a full lap arrives where
-it began, and each step goes equally far down, including the one from the last frame to the first.
-That the page's counter and a GIF's frames come round at the end of the lap is only tested too.
+**The frame after the last is exactly the first.** These are proved (picture.stet, flight.stet):
+
+- Any frame of the animation and the one a lap later are the same, byte for byte, at any rate,
+  blurred or not.
+- The frames divide the lap's time equally, to within rounding.
+
+The first holds just because the count of frames starts again. That the zoom doesn't jump there is
+only tested: in those random loops and at each twist, a full lap arrives where it began, and the
+step from the last frame to the first goes as far as any other.
 
 **A reversed frame swaps left and right, and two reversals cancel.** These are proved (piece.stet,
 flight.stet):
 
 - Only a frame is ever reversed, even in a file. A new one isn't. Moving it, restyling it or
   changing its room leaves the switch alone, and the switch leaves those alone.
-- A lap is counted as twice around just when the loop has an odd number of reversed frames, so its
-  count of reversals is always even.
+- A lap is counted as twice around if the loop has an odd number of reversed frames, and otherwise
+  as once.
 - The turn that's worked out for a lap is the sum of its frames' turns, where each reversed picture
   changes the sign of all that are inside it.
 
@@ -129,23 +134,22 @@ picture have a cat on the side where it belongs. So is that a frame stays revers
 removed. That a house with no reversed frame looks as it did is tested by checksums from before
 there were any, of small pictures of every example and of one full still.
 
-**Nesting stops only when a room is smaller than a pixel.** There's no limit on depth. These are
-proved, the first two for one room at a time (scene.stet, grid.stet):
+**Nesting stops only when a room is smaller than a pixel.** A pixel gets its color by being followed
+in through frames and mirrors, with no limit on depth. These are proved (scene.stet, grid.stet):
 
-- Until a room's diagonal is less than a pixel's width, the pixel is offered every shape that's
-  close to it, from front to back.
-- In such a room it goes into every close picture that it touches, unless what's in front of that
-  picture leaves it under 0.1% of the pixel.
-- It enters no picture that it misses. Every room that it comes to, however deep, is reached through
-  pictures that each cover some of it.
+- Until a room's diagonal is less than a pixel's width, the search for shapes near the pixel leaves
+  out none that's judged to be near, and lists them from front to back.
+- In such a room, the pixel goes into each near picture that it touches, unless what's in front
+  leaves under 0.1% of the pixel clear.
+- However deep it goes, it enters no picture that it misses.
 
-The geometry is only tested: that a shape which touches a pixel counts as close, at any width of
-pixel, and how much of the pixel it covers. So are a pixel's width, and how the colors that it finds
-are added up, partly against a slow model.
+Those proofs take the painter's own measurements on trust. So these are only tested: how wide a
+pixel is, which shapes are near it, how much of it each one covers, where it lands inside a picture,
+and how its colors are added up.
 
-It's also proved that no frame shows a room that's missing, and that a piece's size and position
-are always within the limits that are worked out for it. That those limits keep its corners inside
-the room is only tested.
+**No frame shows a missing room, and no piece leaves its room.** The first is proved (house.stet).
+So is that a piece's size and position stay within the limits that are worked out for it
+(piece.stet). That those limits keep its corners inside the room is only tested.
 
 **A lap's ZIPs have every frame exactly once, in order.** These are proved, for one picture at a
 time (parts.stet, zip.stet):
@@ -159,19 +163,21 @@ saves each part is only tested. So are the ZIP format, against Python's, and tha
 refused only if no part could hold it. The page tests use small parts, and compare every pixel of a
 lap. slow/long_lap.py, which the gate doesn't run, checks full-size ones with unzip.
 
-**Opening a saved house gives back exactly the design that was saved.** That's proved of the file's
-writer and reader, for any design whose names fit the Name field (house_file.stet). The browser
-keeps a name within that field's limit.
+**Opening a saved house gives back exactly the design that was saved.** That's proved only for a
+house whose names pass the check for one line of up to 20 characters (house_file.stet). Nothing
+proves that the page keeps names that short, and it doesn't always. A keyboard that composes text,
+such as a Japanese one, can leave a longer name, and that house is then saved but won't open. The
+bug is in REVIEWS.md.
 
 **No file gives a house that breaks the page's rules.** It's proved that a file opens only as the
 design that it spells out, and that this keeps the limits on rooms, pieces, twist, lap and rate. The
-check on names is only tested. So is that a bad file gets its message and no panic, and leaves the
+check on names is only tested. So is that a bad file gets its message and no crash, and leaves the
 work and Undo alone.
 
-**These rules are only tested:**
+**These rules are only tested, apart from the small parts that are called proved:**
 
-- **Rates.** That the page goes by the rate, and moves when it changes. Only the sum that finds the
-  last frame at or before a moment is proved (flight.stet).
+- **Rates.** That the page goes by the rate, and moves when it changes. Finding the last frame at or
+  before a moment is proved (flight.stet).
 - **Motion blur.** Which eight moments are painted, and that nothing else is blurred. Only their
   averaging is proved, to within half a level (picture.stet).
 - **Stopping.** What's saved and said after Cancel or a failure, and the time that's left. A failure
@@ -179,9 +185,9 @@ work and Undo alone.
   picture" passes just the whole numbers of the lap (numbered.stet).
 - **The spiral.** A whole twist has no seam, and has as many arms as the dial says. To the right,
   they wind clockwise on their way out. A lap's turn tightens it, or loosens it by half at most,
-  and things always move outward as the camera flies. Only the count of degrees behind this is
-  proved (flight.stet). A seam does show while the dial is between two notches, so the dial always
-  settles on one, and only whole twists are saved.
+  and things always move outward as the camera flies. What's proved is the angle that the spiral is
+  built from, and not the picture (flight.stet). A seam does show while the dial is between two
+  notches, so the dial always settles on one, and only whole twists are saved.
 - **Sharpness.** While the zoom moves, a busy device paints fewer, larger pixels. A paused picture
   has all of its screen's, up to 4,096 on its longer side.
 - **Stills.** Each of the three sizes is saved and read back. The smallest is compared with what the
