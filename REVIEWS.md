@@ -52,3 +52,58 @@ README.md names each of these, and each could hurt someone.
 - **Editing.** Undo of the switch, the rate and removed rooms, sliders pushed past a piece's limit,
   a drag that ends outside the room, and shortcuts while a dialog is open. Names with emoji, line
   breaks and control characters, odd text in "From picture", and Cancel followed by another save.
+
+## 2027-01-08, a second review, at fe3d68b
+
+I drove the built page in headless Chromium, by mouse, keys and emulated touch, and tried no real
+phone. I found one bug. The code hasn't changed since the review above, so its bug is still open.
+
+### Bug: after a frame's settings, pressing another piece throws it up the wall, or misses it
+
+**Input.** It needs a window in which a frame's settings have to be scrolled to, as on a phone or a
+small laptop. I saw it at 390 × 664, 390 × 844 and 820 × 1100 by touch, and at 1366 × 650 and
+1280 × 600 by mouse. It doesn't happen at 1440 × 900.
+
+1. In "Three rooms", select the Study's frame.
+2. Scroll down to the end of its settings. The room is still in sight.
+3. Press the cat, and drag it 40 pixels straight to the right. Or just click it, with a slip of one
+   pixel.
+4. On a phone, do steps 1 and 2 again from a fresh page, and tap the cat or the armchair, with no
+   slip at all.
+
+**Right answer.** At step 3 the cat slides along the floor, and keeps its y of 226, as it does at
+1440 × 900. At step 4 the piece that she tapped is selected. Dragging and selecting are how README.md
+says that a room is furnished.
+
+**What it did.** The room jumped down the screen as she pressed, by 132 pixels on the phone.
+
+- At step 3 on the phone, the cat went from (-110, 226) to (-20, -72). That's half the room's height
+  up, and behind the big frame, so it's gone from the zoom. At 1366 × 650 it went to (-29, 104), on
+  top of the sideboard. A one-pixel slip lifted it just as far. Undo puts it back, if she notices.
+- At step 4, tapping the cat or the rug left the frame selected, and tapping the armchair selected
+  the window. Size, Restyle and "Remove piece" are then the wrong piece's.
+
+### For the owner to decide
+
+- **Should "Remove room" ask, or be somewhere else?** It appears exactly where "Done" was. Two
+  separate presses on that spot, 0.7 seconds apart, removed the Study with no question, by mouse and
+  by touch. A true double click on "Done" is harmless, but one on "Remove room" removed both the
+  Study and the Parlor. Undo brings a room back only until the page is reloaded.
+
+### What I tried, and found nothing wrong with
+
+- **The largest lap.** 1,200 twisted, reversed pictures of 3840 × 3840, in a private window. They
+  took 25 minutes, and came as 27 sound ZIPs of 12.9 GB in all, each under the limit, with every
+  number once and in order. Also Escape after a full-size part, finishing from the next picture,
+  and saving from a hidden tab.
+- **Motion blur.** The last picture of four twisted laps with random reversals, two of which go
+  around twice. Each was within a level, on average, of my own blend of nearby sharp pictures, and
+  far from a blend that was early, late or wider.
+- **Houses with no reversed frame.** Twenty random ones, in this page and in one built from a42b50c,
+  before the ticket. Their captions, a still of each and a numbered picture of each, three of them
+  blurred, were the same byte for byte.
+- **The ticket's cases 2 and 3.**
+- **Editing.** Three runs of 110 random drags, clicks and keys. Undoing all, redoing all, a reload
+  and a saved file each gave exactly the right design. Also a held Delete, Undo by keyboard once the
+  focused control has gone, and the browser's own undo in Name after a change of room.
+- **Blocked or full storage.** The page works, and says that changes couldn't be saved.
