@@ -18,7 +18,8 @@ twice as fast, and the other choice would be a lap of twice as many seconds.
 
 - **Furnish.** Open a room, and add pieces from the buttons below it. Drag one, or move it with the
   arrow keys. Its square handle resizes it, and the one on top turns it. Tab selects each piece in
-  turn, and Enter goes to its settings.
+  turn, and Enter goes to its settings. A dragged piece moves just as far as the pointer does, even
+  if the page is scrolled meanwhile.
 - **Link.** Click a frame, and choose the room that it shows, which may be the one that it hangs in.
 - **Reverse.** A frame's "Reversed" switch swaps left and right in its picture, as a mirror does.
 - **Fly.** The caption gives the loop, and how much one lap shrinks and turns. If a room has several
@@ -194,6 +195,9 @@ work and Undo alone.
   rules paint at every pixel, and the others in 25 rows from the first to the last.
 - **GIFs.** Each of the three sizes is saved and read back, and loops at the lap's length. Every
   frame of the smallest, and one of each other, is compared with what the rules paint for that time.
+- **Presses.** A press selects the piece that's under it, and the piece moves only as the pointer
+  does. That's tried in windows of random sizes, scrolled before and during the drag, by mouse and by
+  emulated touch. No real phone has been tried.
 - **The page.** The figures in the caption, editing by pointer and by keyboard, the Reversed switch,
   Undo and keeping the work. Its canvases are compared with what the rules paint, at twenty points
   each. That the work outlasts a killed browser has only been tried by hand.

@@ -9,32 +9,34 @@ import ./inspector
 import ./painter { Picture }
 import ./studio
 
-data Drag { place: Place, grip: Grip, pose: Pose, from: Point, pointer: Int }
+data Drag { place: Place, grip: Grip, pose: Pose, press: PointerEvent }
 
 // A press reaches the part that's gripped first, and then the room, which knows where it was.
 var gripped: Grip? = none
 var drag: Drag? = none
 
-fn point_of(event: PointerEvent) -> Point {
-  (Point(event.x, event.y) * 2.0 - Point(event.width, event.height)) * F64(room_half_width)
-    / event.width
+// Where the pointer is in the room, as the room lay at the press. It may have been scrolled or
+// pushed aside since, and that mustn't move a piece.
+fn Drag.point_of(self, event: PointerEvent) -> Point {
+  slid = Point(event.client_x - @press.client_x, event.client_y - @press.client_y)
+  ((Point(@press.x, @press.y) + slid) * 2.0 - Point(@press.width, @press.height))
+    * F64(room_half_width) / @press.width
 }
 
 fn press(event: PointerEvent) {
   grip = @gripped.take() else return studio.select(none)
   (some(place), some(piece)) = (studio.selected, studio.selected_piece) else return
   studio.settle()
-  if event.button == 0 {
-    @drag = Drag { place, grip, pose: piece.pose, from: point_of(event), pointer: event.id }
-  }
+  if event.button == 0 { @drag = Drag { place, grip, pose: piece.pose, press: event } }
 }
 
 fn move(event: PointerEvent) {
   held = @drag else return
 
   // A key may have removed the piece, or undone it, in the middle of the drag.
-  if held.pointer != event.id or studio.selected != held.place { return }
-  furnishing.adjust(it => it.posed(dragged(held.pose, held.grip, held.from, point_of(event))))
+  if held.press.id != event.id or studio.selected != held.place { return }
+  (from, to) = (held.point_of(held.press), held.point_of(event))
+  furnishing.adjust(it => it.posed(dragged(held.pose, held.grip, from, to)))
 }
 
 fn drop() {
@@ -107,6 +109,9 @@ view Target(piece: Piece, position: Int) {
       studio.select(position)
       @gripped = :move
     }
+    // A tap's mousedown comes after the finger has lifted, and goes to whatever is there by then.
+    // If that's another piece, it mustn't take the focus, which would select it.
+    on.mousedown={if studio.selected?.piece != position { event.prevent_default() }}
   />
 }
 

@@ -1,5 +1,6 @@
 // The side of the page where rooms are furnished.
 import icons { Icon }
+import page
 import widgets/tabs
 import ../house { max_pieces }
 import ../piece { Kind }
@@ -10,16 +11,26 @@ import ./room_list { RoomSettings, RoomTabs }
 import ./studio
 
 pub view Workshop() {
+  // A press keeps the space that the settings had. If shorter ones took their place, a page that's
+  // scrolled to its end would slide down, and take the room from under the pointer.
+  var settings_height = 0.0
+
+  fn keep_space() {
+    if page.rect("#settings") is some(box) { @settings_height = box.height }
+  }
+
   <section class="workshop" aria-label="The rooms">
     <RoomTabs/>
-    <tabs.Panel id="rooms" class="bench">
+    <tabs.Panel id="rooms" class="bench" on.pointerdown={keep_space()}>
       <Easel/>
       <Catalog/>
-      if (studio.selected_piece, studio.selected) is (some(piece), some(place)) {
-        <Inspector piece={piece} place={place}/>
-      } else {
-        <RoomSettings/>
-      }
+      <div id="settings" style.min-height="{@settings_height}px">
+        if (studio.selected_piece, studio.selected) is (some(piece), some(place)) {
+          <Inspector piece={piece} place={place}/>
+        } else {
+          <RoomSettings/>
+        }
+      </div>
     </tabs.Panel>
   </section>
 }
