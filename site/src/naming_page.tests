@@ -1,0 +1,51 @@
+// A page test can't compose a word, so that's in test/composing.py.
+import json
+import test_tabs { BrowserTab, role }
+import ./design { Design }
+import ./examples { Example }
+import ./visitor { kept_design, open_file, open_stopped }
+
+with test_tabs
+
+const warning = "Your saved rooms couldn't be read, so here is an example."
+
+// "Three rooms" as it's saved, with another name for the Study.
+fn saved_with(name: Str) -> Text {
+  json.encode(Example.three_rooms.design()).replace(`"Study"`, json.quote(name))
+}
+
+fn design_with(name: Str) -> Design { json.decode<Design>(saved_with(name)) }
+
+// Saves the house, starts from an empty room, and opens the file.
+fn save_and_open(tab: BrowserTab) {
+  tab.click("Save")
+  tab.click("Save the house")
+  tab.click("Close")
+  tab.add_file("house.json", "application/json", tab.downloads()[0].body)
+  tab.click("Start from")
+  tab.click("An empty room")
+  tab.click("Replace them")
+  open_file(tab, "house.json")
+}
+
+test "work that's kept with a longer name loads with that name cut, and loses nothing else" {
+  set_time_limit(120s)
+  tab = open_stopped()
+  tab.store(each(:unsent, :local), "design", saved_with("Grandmother's workroom"))
+  tab.reload()
+  expect tab.texts(role(:tab)) == ["Grandmother's workro", "Parlor", "Attic"]
+  expect not tab.is_visible(warning)
+  save_and_open(tab)
+  expect kept_design(tab) == design_with("Grandmother's workro")
+}
+
+test "a name that's pasted is never cut through an emoji" {
+  set_time_limit(120s)
+  tab = open_stopped()
+  for (letters, emoji) in [(19, "🐈"), (18, "🇫🇷"), (17, "👍🏽"), (15, "👨‍👩‍👧")] {
+    tab.type("Name", "a".repeat(letters))
+    tab.paste("Name", emoji)
+    expect tab.value("Name") == "a".repeat(letters)
+    expect kept_design(tab) == design_with("a".repeat(letters))
+  }
+}
