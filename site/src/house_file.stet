@@ -30,7 +30,7 @@ fn names_fit(design: Design) -> Bool {
   )
 }
 
+// Every house that can be saved opens again as it was.
 pub proof fn reads_back(design: Design) {
-  require names_fit(design)
   claim read(write(design)) == design
 }
