@@ -80,7 +80,9 @@ nothing. So is one of over 10 MB, which is several hundred times the size of any
 ## Limits
 
 - A house has up to six rooms, of 24 pieces each. A room's name is one line of up to 20 characters,
-  where an emoji counts as two or more.
+  where an emoji counts as two or more. What's typed past that is cut, even while it's still being
+  composed, and never through an emoji. A line break becomes a space. Work that the browser already
+  keeps with a longer name loads with that name cut, but a file with one is refused.
 - The browser keeps one house, and files keep the others.
 - The zoom goes only through frames, though a mirror shows its own room in reverse. There are no
   buttons to put one frame in front of another.
@@ -164,16 +166,15 @@ saves each part is only tested. So are the ZIP format, against Python's, and tha
 refused only if no part could hold it. The page tests use small parts, and compare every pixel of a
 lap. slow/long_lap.py, which the gate doesn't run, checks full-size ones with unzip.
 
-**Opening a saved house gives back exactly the design that was saved.** That's proved only for a
-house whose names pass the check for one line of up to 20 characters (house_file.stet). Nothing
-proves that the page keeps names that short, and it doesn't always. A keyboard that composes text,
-such as a Japanese one, can leave a longer name, and that house is then saved but won't open. The
-bug is in REVIEWS.md.
+**Every house that's saved opens again as it was.** It's proved that no house has a name of more than
+one line or 20 characters (house.stet), and that any design reads back from its file as exactly that
+design (house_file.stet). Where a name is cut is only tested, and so is loading older work that has
+a longer one. test/composing.py composes words in Chromium, and no real keyboard has been tried.
 
 **No file gives a house that breaks the page's rules.** It's proved that a file opens only as the
-design that it spells out, and that this keeps the limits on rooms, pieces, twist, lap and rate. The
-check on names is only tested. So is that a bad file gets its message and no crash, and leaves the
-work and Undo alone.
+design that it spells out, and that this keeps the limits on rooms, names, pieces, twist, lap and
+rate. It's only tested that a bad file gets its message and no crash, and leaves the work and Undo
+alone.
 
 **These rules are only tested, apart from the small parts that are called proved:**
 
@@ -206,13 +207,13 @@ work and Undo alone.
 
 | In site/src | |
 |-|-|
-| piece, house, design | What someone makes, and the rules that it keeps |
+| piece, naming, house, design | What someone makes, and the rules that it keeps |
 | loops, flight | The cycle of frames, and the camera's twisted path down it |
 | art/ | The rooms and furniture, as outlines that are sharp at any scale |
 | grid, scene, picture | Painting, which follows each pixel in through the frames |
 | film, gif/ | A lap as a GIF |
 | numbered, parts, zip | A lap as numbered pictures, in ZIPs |
-| house_file | A design as a file |
+| house_file, kept | A design as a file, and as the browser keeps it |
 | golden/ | A house that an earlier version saved, for the tests |
 | darkroom | What workers call as Wasm. Their rows are put on a 2D canvas |
 | app, ui/ | All of the vars and views |

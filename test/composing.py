@@ -4,7 +4,7 @@ import json, time
 
 from chromium import open_page
 
-NAME = "document.querySelector('[aria-label=\"This room\"] input')"
+NAME = "document.getElementById('room-name')"
 
 
 def begin(tab, typed):
@@ -76,10 +76,28 @@ def check_left(typed, word, leave, name):
         assert saved_house(tab, path) == expected
 
 
+def check_accepted():
+    """A word may be too long until it's accepted, and is cut then only if it has to be."""
+    with open_page() as (tab, _):
+        for typed, caret, word, accepted, name in [
+            ("a" * 17, 17, "ねこのへや", "猫の間", "a" * 17 + "猫の間"),
+            ("a" * 15, 15, "👨‍👩‍👧", "👨‍👩‍👧", "a" * 15),
+            ("Grandmother's room", 14, "work", "work", "Grandmother's woroom"),
+        ]:
+            begin(tab, typed)
+            tab.run(f"{NAME}.setSelectionRange({caret}, {caret})")
+            compose(tab, word)
+            assert tab.run(f"{NAME}.value") == typed[:caret] + word + typed[caret:]
+            tab.call("Input.insertText", text=accepted)
+            until(lambda: tab.run(f"{NAME}.value") == name)
+            tab.wait_for(f"{name} → Parlor")
+
+
 def main():
     check_left("Grandmother's ", "workroom", tap_cat, "Grandmother's workro")
     check_left("Grandmother's ", "workroom", reload, "Grandmother's workro")
     check_left("a" * 19, "🐈", tap_cat, "a" * 19)
+    check_accepted()
 
 
 if __name__ == "__main__":

@@ -1,12 +1,10 @@
 // A house is a few furnished rooms, whose frames show one another.
 import json { Json }
+import ./naming { is_name }
 import ./piece { Piece }
 
 pub const max_rooms = 6
 pub const max_pieces = 24
-
-// This is counted as a text field counts, in UTF-16 units.
-pub const longest_name = 20
 
 pub table Theme | label: Str | room_name: Str {
   emerald       | "Emerald"  | "Study"
@@ -41,6 +39,7 @@ pub data Place { room: Int, piece: Int }
 
 pub type House { pub readonly rooms: List<Room>, pub readonly start: Int }
   claim 0 <= @start < @rooms.size <= max_rooms
+  claim every room in @rooms { is_name(room.name) }
   // No frame shows a room that isn't there.
   claim every room in @rooms {
     room.pieces.size <= max_pieces
@@ -72,7 +71,7 @@ pub fn House.start_in(edit self, room: Int) {
   @start = room
 }
 
-pub fn House.rename(edit self, room: Int, name: Str) { @rooms[room].name = name }
+pub fn House.rename(edit self, room: Int, name: Str) { @rooms[room].name = naming.fitted(name) }
 
 pub fn House.redecorate(edit self, room: Int, theme: Theme) { @rooms[room].theme = theme }
 

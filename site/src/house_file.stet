@@ -1,7 +1,6 @@
 // The file that keeps a whole design outside the browser.
 import json
 import ./design { Design }
-import ./house { longest_name }
 
 pub const name = "room-inside-itself.json"
 
@@ -12,25 +11,11 @@ pub fn write(design: Design) -> Text { json.encode(design) }
 
 // Returns none if the file isn't a design that the page could have made.
 pub fn read(contents: [u8]) -> Design? {
-  claim if result is some(design) {
-    json.means_strictly(json.unmarked(contents), design) and names_fit(design)
-  }
+  claim if result is some(design) { json.means_strictly(json.unmarked(contents), design) }
 
   // A lenient reader would skip a damaged name such as "piecez", and leave that room bare.
-  design = json.decode_strict<Design>(contents) catch json.Error(_) { return none }
-  if names_fit(design) { design } else { none }
-}
-
-// A design's types keep all of its other limits, but this one is kept by the Name field.
-fn names_fit(design: Design) -> Bool {
-  design.house.rooms.all(
-    room => room.name.utf16_size() <= longest_name
-      and not room.name.has('\n')
-      and not room.name.has('\r')
-  )
+  json.decode_strict<Design>(contents) catch json.Error(_) { return none }
 }
 
 // Every house that can be saved opens again as it was.
-pub proof fn reads_back(design: Design) {
-  claim read(write(design)) == design
-}
+pub proof fn reads_back(design: Design) { claim read(write(design)) == design }

@@ -49,3 +49,13 @@ test "a name that's pasted is never cut through an emoji" {
     expect kept_design(tab) == design_with("a".repeat(letters))
   }
 }
+
+test "typing in the middle of a name stops at 20 characters, and leaves its end alone" {
+  tab = open_stopped()
+  tab.type("Name", "Grandmother's room")
+  for _ in 0..4 { tab.press("left") }
+  for key in ["b", "o", "x"] { tab.press(key) }
+  expect tab.value("Name") == "Grandmother's boroom"
+  tab.click("Undo")
+  expect tab.value("Name") == "Study" and tab.is_disabled("Undo")
+}

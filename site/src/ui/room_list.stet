@@ -1,8 +1,10 @@
 // The house's rooms, and the settings of the one that's open.
+import browser
 import icons { Icon }
 import widgets/tabs
 import ../art/backdrop { wall_color }
-import ../house { Theme, longest_name, max_rooms }
+import ../house { Theme, max_rooms }
+import ../naming
 import ./painter { Picture }
 import ./studio
 import ./tool { Tool }
@@ -63,21 +65,42 @@ pub view RoomSettings() {
         on.click={remove_room()}
       />
     </header>
-    <label class="setting">
-      <span>"Name"</span>
-      <input
-        maxlength={longest_name}
-        value={studio.room.name}
-        on.input={studio.adjust(it => it.house.rename(studio.open_room, value))}
-        on.change={studio.settle()}
-      />
-    </label>
+    <NameField/>
     <div class="setting" role="group" aria-label="Walls">
       <span>"Walls"</span>
       for theme in Theme.all { <Swatch theme={theme}/> }
     </div>
     <p class="note">"Drag a piece to move it. Click a frame to choose its room."</p>
   </div>
+}
+
+// This has no maxlength, which lets a composed word run over, and cuts a flag or a family in two.
+view NameField() {
+  // What follows the caret as an edit begins. Typing in the middle mustn't push it off the end.
+  var rest = ""
+
+  fn note_rest() {
+    field = document.element("input#room-name")
+    if field.selection_end is some(caret) {
+      @rest = String.slice(field.value, caret, field.value.utf16_size())
+    }
+  }
+
+  <label class="setting">
+    <span>"Name"</span>
+    <input
+      id="room-name"
+      value={studio.room.name}
+      on.compositionstart={note_rest()}
+      on.beforeinput={
+        if browser.event_of(event.handle)?.as<InputEvent>()?.is_composing == false { note_rest() }
+      }
+      on.input={
+        studio.adjust(it => it.house.rename(studio.open_room, naming.fitted(value, spared: @rest)))
+      }
+      on.change={studio.settle()}
+    />
+  </label>
 }
 
 view Swatch(theme: Theme) {

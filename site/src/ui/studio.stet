@@ -6,12 +6,20 @@ import ../design { Design }
 import ../examples { Example, is_example }
 import ../flight { Flight }
 import ../house { Place }
+import ../kept
 
 // Earlier versions of the page saved here. It stands in until the first change.
-live legacy = storage.slot("design", Example.three_rooms.design())
+live legacy = storage.slot("design", Example.three_rooms.design(), from_text: kept.read)
 
 // Only this area outlasts a browser that's killed.
-live saved = storage.slot("design", @legacy.value, area: :unsent, on.outside_change: catch_up())
+live saved = storage.slot(
+  "design",
+  @legacy.value,
+  from_text: kept.read,
+  area: :unsent,
+  on.outside_change: catch_up(),
+)
+
 pub live was_unreadable = @saved.is_unreadable or (@saved.found is none and @legacy.is_unreadable)
 
 pub var current = @saved.value
