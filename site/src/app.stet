@@ -4,12 +4,17 @@ import extra/panes/divider { Divider }
 import widgets/dialog { ConfirmDialog }
 import widgets/toasts { ToastList }
 import widgets/tooltips { Tooltips }
+import ./house { House }
 import ./ui/exports { FullSize, PartSize }
+import ./ui/room_list
 import ./ui/stage { Stage }
 import ./ui/toolbar { Toolbar }
 import ./ui/workshop { Workshop }
 
 with PartSize = FullSize {}
+
+// Nothing on the page removes a room but the function that asks first.
+claim never uses House.remove_room except [room_list.remove_room]
 
 const config = site.Config { base: "./", wasm: ["site/src/darkroom"] }
 

@@ -1,9 +1,10 @@
 // The house's rooms, and the settings of the one that's open.
 import browser
 import icons { Icon }
+import widgets/dialog
 import widgets/tabs
 import ../art/backdrop { wall_color }
-import ../house { Theme, max_rooms }
+import ../house { House, Theme, max_rooms }
 import ../naming
 import ./painter { Picture }
 import ./studio
@@ -15,6 +16,8 @@ fn add_room() {
 }
 
 fn remove_room() {
+  claim before House.remove_room(_, _) { dialog.confirm returned true }
+
   studio.select(none)
   studio.change(it => it.house.remove_room(studio.open_room))
 }
@@ -95,9 +98,9 @@ view NameField() {
       on.beforeinput={
         if browser.event_of(event.handle)?.as<InputEvent>()?.is_composing == false { note_rest() }
       }
-      on.input={
-        studio.adjust(it => it.house.rename(studio.open_room, naming.fitted(value, spared: @rest)))
-      }
+      on.input={studio.adjust(
+        it => it.house.rename(studio.open_room, naming.fitted(value, spared: @rest))
+      )}
       on.change={studio.settle()}
     />
   </label>
