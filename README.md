@@ -36,7 +36,11 @@ frames a second, without blur. Undo takes back up to 200 changes, until the page
 another tab changes the house. Each press of an arrow key counts as one.
 
 The frame that the zoom goes through is drawn in front of everything else, since anything over the
-vanishing point would grow to fill the screen. Removing a room empties the frames that showed it.
+vanishing point would grow to fill the screen.
+
+"Remove room" always asks first, by name, and the answer that has the focus keeps the room. Removing
+one is a step of Undo, and empties the frames that showed it. If another tab changes that room or the
+number of rooms while you're being asked, none is removed, and the page says so.
 
 ### Reversed frames
 
@@ -153,6 +157,11 @@ and how its colors are added up.
 **No frame shows a missing room, and no piece leaves its room.** The first is proved (house.stet).
 So is that a piece's size and position stay within the limits that are worked out for it
 (piece.stet). That those limits keep its corners inside the room is only tested.
+
+**A room is removed only after you agree.** The compiler checks that the page can remove a room only
+with a consent (app.stet, ui/studio.stet), and it's proved that one is given only after a yes
+(ui/consent.stet). That the question names the room that then goes is only tested. Undo, Redo and
+"Start from" replace the whole house, and are no part of that proof.
 
 **A lap's ZIPs have every frame exactly once, in order.** These are proved, for one picture at a
 time (parts.stet, zip.stet):

@@ -13,6 +13,7 @@
 }
 
 .help { --popover-width: 23rem }
+dialog.confirm { overflow-wrap: anywhere }
 .save-dialog { padding-bottom: 0; scroll-padding-bottom: 100px }
 
 .app { background: var(--night); display: grid; grid-template: auto minmax(0, 1fr) / minmax(0, 1fr); height: 100dvh }

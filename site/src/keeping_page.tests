@@ -3,7 +3,7 @@ import test_tabs { css, role }
 import ./design { Design }
 import ./examples { Example }
 import ./picture { Instant }
-import ./visitor { kept_design, open_stopped, route, shows }
+import ./visitor { kept_design, open_stopped, remove_room, route, shows }
 
 with test_tabs
 
@@ -85,7 +85,7 @@ test "a drag ends if another tab takes away its room" {
   (first, second) = (open_stopped(), open_stopped())
   first.point_at(css(".easel svg"), 0.0, -80.0)
   first.pointer_down()
-  second.click("Remove room")
+  remove_room(second)
   saved = kept_design(second) else panic("a change is saved at once")
   first.point_at(css(".easel svg"), 50.0, 0.0)
   first.pointer_up()

@@ -1,6 +1,6 @@
 import test_tabs { BrowserTab, css, role, wait }
 import ./examples { Example, three_rooms }
-import ./visitor { kept_design, open_stopped, route, zoom_shows }
+import ./visitor { kept_design, open_stopped, remove_room, route, zoom_shows }
 
 with test_tabs
 
@@ -51,4 +51,40 @@ test "the answer that has the focus keeps the room, and so does Escape" {
     tab.press(key)
     expect is_untouched(tab) and tab.is_disabled("Undo") and tab.is_focused("Remove room")
   }
+}
+
+test "agreeing removes no other room, whatever another tab has done meanwhile" {
+  set_time_limit(120s)
+  (change, left) = each(
+    ("adds a cat to the Study", "Study Attic"),
+    ("removes the Study", "Parlor Attic"),
+    ("removes the Parlor", "Study Attic"),
+    ("starts afresh", "Sunroom"),
+    ("adds a room and removes the Study", "Parlor Attic Kitchen"),
+  )
+  (first, second) = (open_stopped(), open_stopped())
+  first.click(role(:tab, "Parlor"))
+  first.click("Remove room")
+  match change {
+    "adds a cat to the Study" => second.click("Add cat")
+    "removes the Study" => remove_room(second)
+    "removes the Parlor" => {
+      second.click(role(:tab, "Parlor"))
+      remove_room(second)
+    }
+    "starts afresh" => {
+      second.click("Start from")
+      second.click("An empty room")
+    }
+    else => {
+      second.click("New room")
+      second.click(role(:tab, "Study"))
+      remove_room(second)
+    }
+  }
+
+  first.click("Remove it")
+  expect rooms(first).join(" ") == left and rooms(second).join(" ") == left
+  expect first.is_visible("The rooms changed while you were deciding, so none was removed.")
+    == (change != "adds a cat to the Study")
 }

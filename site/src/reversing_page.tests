@@ -5,7 +5,9 @@ import ./piece { Kind }
 import ./samples {
   attic_frame, parlor_frame, small_attic_frame, study_frame, three_rooms_reversing,
 }
-import ./visitor { counter, kept_design, open_file, open_stopped, route, shows, tab_to, zoom_shows }
+import ./visitor {
+  counter, kept_design, open_file, open_stopped, remove_room, route, shows, tab_to, zoom_shows,
+}
 
 with test_tabs
 
@@ -124,7 +126,7 @@ test "only a frame has the switch, even an empty one, and it's off for a new one
   }
 
   tab.click(role(:tab, "Parlor"))
-  tab.click("Remove room")
+  remove_room(tab)
   tab.click(role(:tab, "Study"))
   tab.focus(role(:button, "Empty frame"))
   expect tab.is_checked("Reversed")

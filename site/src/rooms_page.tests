@@ -1,6 +1,6 @@
 import test_tabs { css, role }
 import ./examples { three_rooms }
-import ./visitor { canvas_shows, open_stopped, route, shows, zoom_shows }
+import ./visitor { canvas_shows, open_stopped, remove_room, route, shows, zoom_shows }
 
 with test_tabs
 
@@ -53,8 +53,8 @@ test "the zoom can start in another room, with a new name and walls" {
 test "removing a room empties its frames, and can be undone" {
   tab = open_stopped()
   tab.click(role(:tab, "Attic"))
-  tab.click("Remove room")
-  tab.click("Remove room")
+  remove_room(tab)
+  remove_room(tab)
   expect tab.texts(role(:tab)) == ["Study"] and tab.is_disabled("Remove room")
   tab.click(role(:button, "Empty frame"))
   expect tab.texts(css(".note")) == ["This frame is empty. Choose a room for it to show."]

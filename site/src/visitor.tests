@@ -33,6 +33,11 @@ pub fn open_file(tab: BrowserTab, name: Str) {
   tab.type(css("#house-file"), name)
 }
 
+pub fn remove_room(tab: BrowserTab) {
+  tab.click("Remove room")
+  tab.click("Remove it")
+}
+
 pub fn tab_to(tab: BrowserTab, target: Str) {
   for _ in 0..60 {
     if tab.is_focused(target) { break }

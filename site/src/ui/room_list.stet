@@ -1,11 +1,12 @@
 // The house's rooms, and the settings of the one that's open.
 import browser
 import icons { Icon }
-import widgets/dialog
 import widgets/tabs
+import widgets/toasts
 import ../art/backdrop { wall_color }
-import ../house { House, Theme, max_rooms }
+import ../house { Theme, max_rooms }
 import ../naming
+import ./consent
 import ./painter { Picture }
 import ./studio
 import ./tool { Tool }
@@ -15,11 +16,24 @@ fn add_room() {
   studio.open(studio.house.rooms.size - 1)
 }
 
-fn remove_room() {
-  claim before House.remove_room(_, _) { dialog.confirm returned true }
+action remove_room() {
+  skip if running
 
-  studio.select(none)
-  studio.change(it => it.house.remove_room(studio.open_room))
+  (position, rooms) = (studio.open_room, copy studio.house.rooms)
+  agreed = await consent.ask(position, rooms[position].title()) else return
+
+  // Another tab may have changed that room meanwhile, or moved another into its place.
+  if studio.house.rooms.size != rooms.size or studio.house.rooms[position] != rooms[position] {
+    toasts.show(
+      "The rooms changed while you were deciding, so none was removed.",
+      kind: :warning,
+      duration: 10s,
+    )
+
+    return
+  }
+
+  studio.remove_room(agreed)
 }
 
 pub view RoomTabs() {
