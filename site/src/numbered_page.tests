@@ -47,12 +47,28 @@ test "a short lap is one ZIP, whose pictures are their stills, wherever it begin
 
   [zip, still, rest] = tab.downloads() else panic("there should be three files")
   files = files_in(zip.body)
-  expect zip.name == "room-inside-itself-part-01.zip" and files.keys() == names(1, 48)
+  expect zip.name == "room-inside-itself-0001-0048.zip" and files.keys() == names(1, 48)
   expect files["lap-0048.png"] != files["lap-0001.png"]
   expect pixels_of(files["lap-0025.png"]) == pixels_of(still.body)
   expect pixels_of(still.body) == sharp_picture(25, 1920, 1080)
+  expect rest.name == "room-inside-itself-0046-0048.zip"
   expect files_in(rest.body).keys() == names(46, 48)
   expect files_in(rest.body).all((name, body) => files[name] == body)
+}
+
+test "a lap that's finished later comes in a ZIP that's named after its own pictures" {
+  set_time_limit(120s)
+  tab = open_stopped()
+  tab.click("Save")
+  for first in ["538", "540"] {
+    tab.type("From picture", first)
+    tab.click("1280 × 960, numbered")
+    finish(tab)
+  }
+
+  expect tab.downloads().map(zip => zip.name)
+    == ["room-inside-itself-0538-0540.zip", "room-inside-itself-0540-0540.zip"]
+  expect tab.downloads().map(zip => files_in(zip.body).keys()) == [names(538, 540), names(540, 540)]
 }
 
 test "a moment has the same pixels at another rate" {
@@ -154,10 +170,11 @@ test "the parts of a long lap have each frame once, of the design as it was at f
   finish(tab)
 
   var saved = 0, room_left = 0
-  for i, zip in tab.downloads() {
+  for zip in tab.downloads() {
     files = files_in(zip.body)
     pictures = files.values()[1..]
-    expect zip.name == "room-inside-itself-part-{(i + 1).zero_pad(2)}.zip"
+    expect zip.name
+      == "room-inside-itself-{(saved + 1).zero_pad(4)}-{(saved + pictures.size).zero_pad(4)}.zip"
     expect files.keys() == names(saved + 1, saved + pictures.size)
     expect house_file.read(files[house_file.name]) == house_file.read(small_file)
 

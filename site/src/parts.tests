@@ -17,7 +17,7 @@ fn bodies(parts: [Part<Int>]) -> List<List<Int>> {
 test "540 pictures of 3,000,000 bytes make four parts, with the house in each" {
   parts = packed([3_000_000; 540], max_size)
   expect parts.map(part => part.name())
-    == ["01", "02", "03", "04"].map(it => "room-inside-itself-part-{it}.zip")
+    == ["0001-0166", "0167-0332", "0333-0498", "0499-0540"].map(it => "room-inside-itself-{it}.zip")
   for i, (from, to) in [(1, 166), (167, 332), (333, 498), (499, 540)] {
     expect bodies(parts)[i] == [0] + List.filled_by(to - from + 1, it => from + it)
   }
