@@ -28,6 +28,12 @@ pub fn first_part<Body>(take house: Entry<Body>, first: Int, limit: Int) -> Part
 
 pub fn Part.name<Body>(self) -> Text { "room-inside-itself-part-{@number.zero_pad(2)}.zip" }
 
+// A ZIP can replace another in her downloads only if it has the same pictures.
+pub proof fn names_tell_apart<Body>(a: Part<Body>, b: Part<Body>) {
+  require a.first >= 1 and b.first >= 1
+  claim if a.name() == b.name() { a.first == b.first and a.next() == b.next() }
+}
+
 // The number of the picture that comes after this part's last.
 pub fn Part.next<Body>(self) -> Int { @first + @entries.size - 1 }
 
