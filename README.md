@@ -64,14 +64,14 @@ number of rooms while you're being asked, none is removed, and the page says so.
   design as it was when you began.
 - **Motion blur** makes each one the average of eight sharp pictures, taken 1/32, 3/32, 5/32 and
   7/32 of a frame before and after it. The screen, stills and GIFs stay sharp.
-- **Parts.** They come in ZIPs of at most 500,000,000 bytes, from room-inside-itself-part-01.zip on.
-  Each opens by itself, and is saved as soon as the next picture won't fit in it. If the browser
-  asks, allow several downloads, since the page can't tell when one has been blocked. The files in a
-  ZIP are all dated 1980.
+- **Parts.** They come in ZIPs of at most 500,000,000 bytes. Each is named after its first and last
+  pictures, as room-inside-itself-0538-0540.zip is, so the names show whether one is missing. Each
+  opens by itself, and is saved as soon as the next picture won't fit in it. If the browser asks,
+  allow several downloads, since the page can't tell when one has been blocked. The files in a ZIP
+  are all dated 1980.
 - **Stopping.** After Cancel or a failure, the unfinished ZIP is dropped, and Save says which
   pictures were saved. Escape or a click outside Save counts as Cancel. To finish later, set "From
-  picture" to a whole number within the lap. Pictures keep their numbers, but the parts are counted
-  from 01 again.
+  picture" to a whole number within the lap. Pictures keep their numbers.
 
 ### Keeping a house in a file
 
@@ -169,11 +169,12 @@ time (parts.stet, zip.stet):
 - A picture gets the next number, and goes after those that are in the part already. If it doesn't
   fit, that part is handed over as it was, and the next begins with the house and that picture.
 - A part's files, headers and directory never add up to more than the limit that it was given.
+- Two parts have the same name only if they begin and end at the same picture numbers.
 
 That the page paints each frame in turn, gives the limit of 500,000,000, joins those pieces and
-saves each part is only tested. So are the ZIP format, against Python's, and that a picture is
-refused only if no part could hold it. The page tests use small parts, and compare every pixel of a
-lap. slow/long_lap.py, which the gate doesn't run, checks full-size ones with unzip.
+saves each part is only tested. So are how a name is spelled, the ZIP format, against Python's, and
+that a picture is refused only if no part could hold it. The page tests use small parts, and compare
+every pixel of a lap. slow/long_lap.py, which the gate doesn't run, checks full-size ones with unzip.
 
 **Every house that's saved opens again as it was.** It's proved that no house has a name of more than
 one line or 20 characters (house.stet), and that any design reads back from its file as exactly that

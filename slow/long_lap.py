@@ -24,6 +24,8 @@ def main():
             house, *entries = zipfile.ZipFile(path).infolist()
             assert house.filename == "room-inside-itself.json"
             assert path.stat().st_size <= LIMIT and entries[0].file_size + 100 > room_left
+            first, last = entries[0].filename[4:8], entries[-1].filename[4:8]
+            assert path.name == f"room-inside-itself-{first}-{last}.zip"
             room_left = LIMIT - path.stat().st_size
             pictures += [entry.filename for entry in entries]
         assert len(parts) > 1 and pictures == [f"lap-{number:04}.png" for number in range(1, 541)]

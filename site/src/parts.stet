@@ -9,13 +9,12 @@ pub data TooLarge {}
 fn picture_name(number: Int) -> Text { "lap-{number.zero_pad(4)}.png" }
 
 // One ZIP. Its entries are the house, and then the pictures from `first` on.
-pub type Part<Body> { pub readonly entries: List<Entry<Body>>, number: Int, first: Int, limit: Int }
+pub type Part<Body> { pub readonly entries: List<Entry<Body>>, first: Int, limit: Int }
   claim @entries.size > 0 and total_size(@entries) <= @limit
 
 pub fn first_part<Body>(take house: Entry<Body>, first: Int, limit: Int) -> Part<Body> {
   claim if succeeds {
-    result.number == 1
-      and result.first == first
+    result.first == first
       and result.limit == limit
       and result.entries.size == 1
       and identical(result.entries[0], house)
@@ -23,10 +22,12 @@ pub fn first_part<Body>(take house: Entry<Body>, first: Int, limit: Int) -> Part
 
   entries: List<Entry<Body>> = [house]
   if size_of(entries) > limit { fail TooLarge {} }
-  Part { entries, number: 1, first, limit }
+  Part { entries, first, limit }
 }
 
-pub fn Part.name<Body>(self) -> Text { "room-inside-itself-part-{@number.zero_pad(2)}.zip" }
+pub fn Part.name<Body>(self) -> Text {
+  "room-inside-itself-{@first.zero_pad(4)}-{(@next() - 1).zero_pad(4)}.zip"
+}
 
 // A ZIP can replace another in her downloads only if it has the same pictures.
 pub proof fn names_tell_apart<Body>(a: Part<Body>, b: Part<Body>) {
@@ -53,11 +54,9 @@ pub fn Part.add<Body: Copy>(edit self, contents: [u8], take body: Body) -> Part<
   // No picture is lost or repeated, and a part ends only if the next picture wouldn't fit in it.
   claim if succeeds {
     match result {
-      none =>
-        @number == old @number and identical(@entries[..@entries.size - 1], (old @entries)[..])
+      none => identical(@entries[..@entries.size - 1], (old @entries)[..])
       some(full) => identical(full, old self)
         and full.entries.size > 1
-        and @number == full.number + 1
         and @entries.size == 2
         and total_size(full.entries) + @entries[1].cost() > @limit
     }
@@ -72,6 +71,6 @@ pub fn Part.add<Body: Copy>(edit self, contents: [u8], take body: Body) -> Part<
 
   entries: List<Entry<Body>> = [@entries[0], picture]
   if size_of(entries) > @limit { fail TooLarge {} }
-  following = Part { entries, number: @number + 1, first: number, limit: @limit }
+  following = Part { entries, first: number, limit: @limit }
   replace(edit self, following)
 }
