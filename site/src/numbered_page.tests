@@ -4,7 +4,7 @@ import ./picture { Instant, Shot, Subject, paint }
 import ./png_reader { pixels_of }
 import ./samples { is_average, small_file, small_house }
 import ./ui/exports { PartSize }
-import ./visitor { open_stopped, shows }
+import ./visitor { open_stopped, press_outside, shows }
 import ./zip_reader { files_in }
 
 with test_tabs
@@ -212,6 +212,26 @@ test "Cancel drops the unfinished part, and says which pictures were saved"
   expect tab.is_visible("Canceled. Pictures 1 to {last_saved(tab)} were saved.")
   tab.click("Close")
   expect tab.count(css("dialog")) == 0
+}
+
+test "a click outside Save doesn't stop a lap, though Escape does" {
+  set_time_limit(300s)
+  tab = open_small_house()
+  tab.click("Save")
+  tab.click("1280 × 720, numbered")
+  press_outside(tab)
+  finish(tab)
+  expect tab.is_visible("Pictures 1 to 48 were saved.")
+  expect tab.downloads().map(zip => files_in(zip.body).keys()) == [names(1, 48)]
+  press_outside(tab)
+  expect tab.count(css("dialog")) == 0
+
+  tab.click("Save")
+  tab.click("1280 × 720, numbered")
+  press_outside(tab)
+  tab.press("escape")
+  wait(10s)
+  expect tab.is_visible("Canceled. No pictures were saved.") and tab.downloads().size == 1
 }
 
 test "a failure saves no unfinished part, and says so" with PartSize = SmallParts { size: 2000 } {

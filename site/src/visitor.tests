@@ -38,6 +38,18 @@ pub fn remove_room(tab: BrowserTab) {
   tab.click("Remove it")
 }
 
+// An open dialog gets the presses on all of the window, so this goes by a point that's left of it.
+pub fn press_outside(tab: BrowserTab, is_touch: Bool = false) {
+  if is_touch {
+    tab.finger_down(css("dialog"), -10.0, 50.0)
+    tab.finger_up()
+  } else {
+    tab.point_at(css("dialog"), -10.0, 50.0)
+    tab.pointer_down()
+    tab.pointer_up()
+  }
+}
+
 pub fn tab_to(tab: BrowserTab, target: Str) {
   for _ in 0..60 {
     if tab.is_focused(target) { break }
