@@ -6,8 +6,8 @@ import ./gif/reader { Gif, decompressed }
 import ./house_file
 import ./picture { Instant, Shot, Subject, paint }
 import ./png_reader { pixels_of }
-import ./samples { difference }
-import ./visitor { open_flying, open_stopped, shows }
+import ./samples { difference, small_file }
+import ./visitor { open_flying, open_stopped, press_outside, shows }
 
 with test_tabs
 
@@ -60,6 +60,39 @@ test "the zoom holds its moment while the dialog is open, and Cancel saves nothi
   tab.click("Cancel")
   wait(1s)
   expect tab.downloads().is_empty() and tab.texts(css(".counter")) != moment
+}
+
+// Save has a row of sizes for each thing that it paints, and this tries every row.
+test "whatever Save is painting, a click or tap outside does nothing until it's done" {
+  set_time_limit(300s)
+  is_touch = each(false, true)
+  tab = open_stopped()
+  tab.store(:unsent, "design", small_file)
+  tab.click("Save")
+  rows = tab.count(css(".sizes"))
+  for row in 0..rows {
+    tab.click(css(":nth-child({row + 1} of .sizes) > button:first-child"))
+    press_outside(tab, is_touch: is_touch)
+    expect tab.is_visible("Painting…") and tab.is_focused("Cancel")
+    expect becomes_true(30s, () => tab.is_visible("Close")) and tab.downloads().size == row + 1
+  }
+
+  expect tab.downloads().map(file => file.name)
+    == ["room-inside-itself.png", "room-inside-itself.gif", "room-inside-itself-0001-0048.zip"]
+  press_outside(tab, is_touch: is_touch)
+  expect tab.count(css("dialog")) == 0
+}
+
+test "Escape closes Save, and drops a still or a GIF that's being painted" {
+  set_time_limit(120s)
+  tab = open_stopped()
+  for size in [none, some("1920 × 1440"), some("320 × 240")] {
+    tab.click("Save")
+    if size is some(label) { tab.click(label) }
+    tab.press("escape")
+    wait(10s)
+    expect tab.count(css("dialog")) == 0 and tab.downloads().is_empty()
+  }
 }
 
 fn saved_gif(tab: BrowserTab, width: Int, height: Int) -> Gif {
