@@ -28,7 +28,8 @@ twice as fast, and the other choice would be a lap of twice as many seconds.
 - **Time.** Beside Lap, choose 24, 25, 30, 50 or 60 frames a second. The counter, the Moment slider,
   the step keys and stills go by those frames, and GIFs stay at 25. Any change of rate, even by
   Undo, moves to the last frame at or before the one that was showing.
-- **Save.** The zoom holds its moment while you choose a size.
+- **Save.** The zoom holds its moment while you choose a size. A click or tap outside Save closes
+  it, unless it's painting, and then does nothing.
 
 "Start from" has other houses and an empty room, and asks before one replaces your own. Help lists
 the keys. Your work is kept in the browser, with its rate and blur. Examples and older work have 60
@@ -70,8 +71,8 @@ number of rooms while you're being asked, none is removed, and the page says so.
   allow several downloads, since the page can't tell when one has been blocked. The files in a ZIP
   are all dated 1980.
 - **Stopping.** After Cancel or a failure, the unfinished ZIP is dropped, and Save says which
-  pictures were saved. Escape or a click outside Save counts as Cancel. To finish later, set "From
-  picture" to a whole number within the lap. Pictures keep their numbers.
+  pictures were saved. Escape counts as Cancel. To finish later, set "From picture" to a whole
+  number within the lap. Pictures keep their numbers.
 
 ### Keeping a house in a file
 
@@ -192,9 +193,10 @@ alone.
   before a moment is proved (flight.stet).
 - **Motion blur.** Which eight moments are painted, and that nothing else is blurred. Only their
   averaging is proved, to within half a level (picture.stet).
-- **Stopping.** What's saved and said after Cancel or a failure, and the time that's left. A failure
-  after some parts were saved has only been tried by hand. It's proved that the check on "From
-  picture" passes just the whole numbers of the lap (numbered.stet).
+- **Stopping.** What's saved and said after Cancel or a failure, the time that's left, and that a
+  click outside Save stops nothing. A failure after some parts were saved has only been tried by
+  hand. It's proved that the check on "From picture" passes just the whole numbers of the lap
+  (numbered.stet).
 - **The spiral.** A whole twist has no seam, and has as many arms as the dial says. To the right,
   they wind clockwise on their way out. A lap's turn tightens it, or loosens it by half at most,
   and things always move outward as the camera flies. What's proved is the angle that the spiral is

@@ -96,7 +96,15 @@ pub view SaveDialog(on.close) {
     on.close()
   }
 
-  <dialog.Dialog class="save-dialog" aria-label="Save" on.close={close()}>
+  // A click outside sends on.close, and Escape sends that and then on.cancel. While Save paints,
+  // only Escape counts, and the click doesn't even take the focus from Cancel.
+  <dialog.Dialog
+    class="save-dialog"
+    aria-label="Save"
+    on.close={if not @is_busy { close() }}
+    on.cancel={if @is_busy { close() }}
+    on.mousedown={if @is_busy and event.target_is_self { event.prevent_default() }}
+  >
     <h2>"Save"</h2>
     <div
       class="preview"
