@@ -7,13 +7,6 @@ or as numbered PNGs for a video editor.
 It's written in Stet, whose pages are experimental, and it has been tried only in Chromium.
 `stet run --watch` serves it, and `stet release` writes it to site/dist/.
 
-## Open question
-
-**Is a lap that goes twice around what's wanted for an odd number of reversed frames?** Once around
-such a loop ends on the mirror image of the first frame, and the frame after the last has to be
-exactly the first. So the lap goes around twice, in the seconds that Lap gives. The zoom is then
-twice as fast, and the other choice would be a lap of twice as many seconds.
-
 ## Using it
 
 - **Furnish.** Open a room, and add pieces from the buttons below it. Drag one, or move it with the
@@ -40,8 +33,8 @@ The frame that the zoom goes through is drawn in front of everything else, since
 vanishing point would grow to fill the screen.
 
 "Remove room" always asks first, by name, and the answer that has the focus keeps the room. Removing
-one is a step of Undo, and empties the frames that showed it. If another tab changes that room or the
-number of rooms while you're being asked, none is removed, and the page says so.
+one is a step of Undo, and empties the frames that showed it. If another tab changes that room or
+the number of rooms while you're being asked, none is removed, and the page says so.
 
 ### Reversed frames
 
@@ -54,9 +47,10 @@ number of rooms while you're being asked, none is removed, and the page says so.
   one step of Undo, and it's kept with the work and in the house's file.
 - The switch has no say in which frames the zoom takes. The caption gives the turn that you see, so
   inside a reversed picture a clockwise turn counts as counterclockwise.
-- If an odd number of the zoom's frames are reversed, a lap goes twice around the loop, and the
-  caption says so. The second time undoes the first one's turn, so the lap doesn't turn. Each arm of
-  a spiral is a whole lap, and so has every room once each way round.
+- If an odd number of the zoom's frames are reversed, a lap goes twice around the loop, in the
+  seconds that Lap gives, and the caption says so. The second time undoes the first one's turn, so
+  the lap doesn't turn. Each arm of a spiral is a whole lap, and so has every room once each way
+  round.
 
 ### Taking a lap to a video editor
 
@@ -175,12 +169,13 @@ time (parts.stet, zip.stet):
 That the page paints each frame in turn, gives the limit of 500,000,000, joins those pieces and
 saves each part is only tested. So are how a name is spelled, the ZIP format, against Python's, and
 that a picture is refused only if no part could hold it. The page tests use small parts, and compare
-every pixel of a lap. slow/long_lap.py, which the gate doesn't run, checks full-size ones with unzip.
+every pixel of a lap. slow/long_lap.py, which the gate doesn't run, checks full-size ones with
+unzip.
 
-**Every house that's saved opens again as it was.** It's proved that no house has a name of more than
-one line or 20 characters (house.stet), and that any design reads back from its file as exactly that
-design (house_file.stet). Where a name is cut is only tested, and so is loading older work that has
-a longer one. test/composing.py composes words in Chromium, and no real keyboard has been tried.
+**Every house that's saved opens again as it was.** It's proved that no house has a name of more
+than one line or 20 characters (house.stet), and that any design reads back from its file as exactly
+that design (house_file.stet). Where a name is cut is only tested, and so is loading older work that
+has a longer one. test/composing.py composes words in Chromium, and no real keyboard has been tried.
 
 **No file gives a house that breaks the page's rules.** It's proved that a file opens only as the
 design that it spells out, and that this keeps the limits on rooms, names, pieces, twist, lap and
@@ -209,8 +204,8 @@ alone.
 - **GIFs.** Each of the three sizes is saved and read back, and loops at the lap's length. Every
   frame of the smallest, and one of each other, is compared with what the rules paint for that time.
 - **Presses.** A press selects the piece that's under it, and the piece moves only as the pointer
-  does. That's tried in windows of random sizes, scrolled before and during the drag, by mouse and by
-  emulated touch. No real phone has been tried.
+  does. That's tried in windows of random sizes, scrolled before and during the drag, by mouse and
+  by emulated touch. No real phone has been tried.
 - **The page.** The figures in the caption, editing by pointer and by keyboard, the Reversed switch,
   Undo and keeping the work. Its canvases are compared with what the rules paint, at twenty points
   each. That the work outlasts a killed browser has only been tried by hand.
