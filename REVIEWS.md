@@ -1,5 +1,8 @@
 # Reviews
 
+Both bugs below have been fixed, and the owner has answered their questions. README.md says what
+holds today.
+
 ## 2027-01-08, at 6a4cea4
 
 I drove the built page in headless Chromium, and found one bug.
