@@ -82,6 +82,9 @@ nothing. So is one of over 10 MB, which is several hundred times the size of any
   where an emoji counts as two or more. What's typed past that is cut, even while it's still being
   composed, and never through an emoji. A line break becomes a space. Work that the browser already
   keeps with a longer name loads with that name cut, but a file with one is refused.
+- On a phone, if Name is scrolled out of sight in the middle of a word, a tap on a room's tab or on
+  Undo only accepts the word and scrolls back to it. It takes a second tap, and nothing is lost.
+- After a name has been cut, the browser's own undo does nothing in Name. The page's Undo works.
 - The browser keeps one house, and files keep the others.
 - The zoom goes only through frames, though a mirror shows its own room in reverse. There are no
   buttons to put one frame in front of another.
