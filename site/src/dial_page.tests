@@ -33,3 +33,17 @@ test "an interrupted turn leaves the twist as it was" {
   tab.point_at(dial, -25.0, 0.0)
   expect tab.attribute(dial, "aria-valuetext") == "No twist" and zoom_shows(tab, three_rooms(), 0)
 }
+
+test "Home and End turn the dial to its stops, unless there's no loop" {
+  tab = open_stopped()
+  tab.press_in(dial, "home")
+  expect tab.attribute(dial, "aria-valuetext") == "3 spirals to the left"
+  tab.press_in(dial, "end")
+  expect tab.attribute(dial, "aria-valuetext") == "3 spirals to the right"
+
+  tab.click("Start from")
+  tab.click("An empty room")
+  tab.click("Replace them")
+  tab.press_in(dial, "end")
+  expect tab.is_focused(dial) and tab.attribute(dial, "aria-valuetext") == "No twist"
+}

@@ -2,7 +2,7 @@ import test_tabs { BrowserTab, css, role }
 import ./examples { three_rooms }
 import ./house { House, Place }
 import ./piece { Pose }
-import ./visitor { open_stopped, route, shows, zoom_shows }
+import ./visitor { kept_design, open_stopped, route, shows, zoom_shows }
 
 with test_tabs
 
@@ -99,4 +99,34 @@ test "a piece that's dropped behind the zoom's frame can be pulled out again" {
   tab.pointer_up()
   expect tab.attribute(role(:button, "Clock"), "transform") == "translate(-296 -190) rotate(0)"
   expect easel_shows(tab, three_rooms()) and tab.is_enabled("Undo")
+}
+
+test "a piece that's brought to the front stays selected, and behind the zoom's frame" {
+  tab = open_stopped()
+  tab.click(role(:button, "Sideboard"))
+  tab.click("Bring to front")
+  expect tab.texts(css(".settings h2")) == ["Sideboard"]
+  expect [7, 8, 9].map(nth => tab.name_of(css(".target:nth-of-type({nth})")))
+    == ["Cat", "Sideboard", "Frame showing Parlor"]
+
+  var house = three_rooms()
+  house.reorder(Place { room: 0, piece: 4 }, 8)
+  expect easel_shows(tab, house)
+}
+
+// A page test can't drag with the right button, so that's in test/right_button.py.
+test "Escape or a press on the bare wall brings back the room's settings, and changes nothing" {
+  tab = open_stopped()
+  tab.click(role(:button, "Cat"))
+  expect tab.texts(css(".settings h2")) == ["Cat"]
+  tab.press("escape")
+  expect tab.texts(css(".settings h2")) == ["Study"]
+
+  tab.click(role(:button, "Cat"))
+  expect tab.texts(css(".settings h2")) == ["Cat"]
+  tab.point_at(easel, 0.0, -270.0)
+  tab.pointer_down()
+  tab.pointer_up()
+  expect tab.texts(css(".settings h2")) == ["Study"]
+  expect kept_design(tab) is none and tab.is_disabled("Undo")
 }

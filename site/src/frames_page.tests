@@ -79,3 +79,16 @@ test "a frame that leads back by way of an earlier room isn't said to have no wa
   expect tab.texts(css(".note"))
     == ["This frame leads back to Study, but the zoom would pass a room twice."]
 }
+
+test "a frame's note says if the zoom misses its room, or if it has no way back" {
+  tab = open_stopped()
+  tab.click("New room")
+  tab.click("Add frame")
+  expect tab.texts(css(".note")) == ["The zoom from Study doesn't come through this room."]
+  tab.click("Show Kitchen")
+  tab.click(role(:tab, "Study"))
+  tab.click("Add frame")
+  tab.click("Show Kitchen")
+  expect tab.texts(css(".note")) == ["This frame is no step on a way back to Study."]
+  expect route(tab)[0] == "Study → Parlor → Attic → Study"
+}

@@ -1,10 +1,12 @@
-import test_tabs { css, role }
+import test_tabs { css, role, wait }
 import ./examples { Example }
 import ./house { Place }
 import ./piece { Pose }
-import ./visitor { kept_design, open_stopped, tab_to }
+import ./visitor { counter, kept_design, open_stopped, tab_to }
 
 with test_tabs
+
+const cat = role(:button, "Cat")
 
 test "the bookcase's size can be reached with the keyboard" {
   tab = open_stopped()
@@ -31,4 +33,37 @@ test "the keyboard alone can move, restyle, resize and turn each piece of a room
   pose = Pose { ..piece.pose, x: piece.pose.x + 2, size: piece.pose.size - 1, turn: 1 }
   design.house.replace_piece(place, piece.styled(piece.style + 1).posed(pose))
   expect kept_design(tab) == design
+}
+
+test "Undo takes back the last 200 presses of an arrow key, and no more" {
+  set_time_limit(300s)
+  tab = open_stopped()
+  tab.click(cat)
+  for _ in 0..201 { tab.press("right") }
+  expect tab.attribute(cat, "transform") == "translate(292 226) rotate(0)"
+  for _ in 0..199 { tab.press("ctrl+z") }
+  expect tab.is_enabled("Undo")
+  tab.click("Undo")
+  expect tab.is_disabled("Undo")
+    and tab.attribute(cat, "transform") == "translate(-108 226) rotate(0)"
+}
+
+test "Backspace removes the selected piece, and K starts and stops the zoom" {
+  tab = open_stopped()
+  tab.click(cat)
+  tab.press("backspace")
+  var without_cat = Example.three_rooms.design()
+  without_cat.house.remove_piece(Place { room: 0, piece: 7 })
+  expect kept_design(tab) == without_cat and tab.count(cat) == 0 and tab.count(css(".target")) == 8
+  tab.click("Undo")
+  expect kept_design(tab) == Example.three_rooms.design() and tab.count(cat) == 1
+  expect tab.is_disabled("Undo") and counter(tab) == "1 / 540"
+
+  tab.press("k")
+  expect tab.is_visible("Pause")
+  wait(1s)
+  tab.press("k")
+  stopped = counter(tab)
+  wait(1s)
+  expect tab.is_visible("Play") and stopped != "1 / 540" and counter(tab) == stopped
 }
