@@ -163,3 +163,40 @@ test "the house is saved by itself, loop or no loop" {
   expect file.name == "room-inside-itself.json" and house_file.read(file.body) == example.design()
   expect tab.is_visible("Saved room-inside-itself.json.")
 }
+
+fn bar(tab: BrowserTab) -> F64 {
+  tab.value(css("progress")).to_float() else panic("it's a number")
+}
+
+test "each save fills the bar from empty, and only numbered pictures are counted" {
+  set_time_limit(120s)
+  tab = open_stopped()
+  tab.store(:unsent, "design", small_file)
+  tab.click("Save")
+  tab.type("From picture", "40")
+  for size in ["3840 × 2160", "1280 × 720, numbered", "320 × 180"] {
+    tab.click(size)
+    expect bar(tab) < 0.3 and tab.is_visible("Painting…")
+    expect tab.count(css(".reached")) == if size.ends_with("numbered") { 1 } else { 0 }
+    expect becomes_true(30s, () => bar(tab) > 0.5)
+    expect becomes_true(30s, () => tab.is_visible("Close"))
+    expect tab.count(css("progress, .reached")) == 0
+  }
+}
+
+test "Save keeps what's in it while it's open, and starts afresh the next time" {
+  tab = open_stopped()
+  tab.click("Save")
+  tab.type("From picture", "7")
+  tab.click("Save the house")
+
+  // Another tab takes the loop away, and then makes one.
+  tab.store(:unsent, "design", house_file.write(Example.empty.design()))
+  expect not tab.is_visible("From picture")
+  tab.store(:unsent, "design", small_file)
+  expect tab.value("From picture") == "7" and tab.is_visible("Saved room-inside-itself.json.")
+
+  tab.click("Close")
+  tab.click("Save")
+  expect tab.value("From picture") == "1" and not tab.is_visible("Saved room-inside-itself.json.")
+}
