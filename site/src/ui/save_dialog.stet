@@ -1,13 +1,11 @@
 // Saves the moment that's on the screen, a whole lap, or the house.
-import browser
-import tasks
 import widgets/dialog
 import ../captions
-import ../numbered { Progress }
+import ../numbered
 import ../picture { Instant, Subject }
-import ./exports
 import ./painter { Picture }
 import ./playback
+import ./saver { Headway, saver }
 import ./studio
 
 // These are the lengths of a picture's longer side.
@@ -15,166 +13,143 @@ const still_sizes = [1920, 3840, 7680]
 const animation_sizes = [320, 480, 720]
 const numbered_sizes = [1280, 1920, 3840]
 
-type Product = still | animation
+// The button is the one that says Close or Cancel.
+type WayOut = button | escape | click_outside
+type Response = ignore | close | cancel | cancel_and_close
+
+// Save stays open when numbered pictures are canceled, to say which of them were saved.
+table response_to(way: WayOut, headway: Headway?) -> Response {
+  _                  | none                  => :close
+  :click_outside     | some(_)               => :ignore
+  :button or :escape | some(:file(_))        => :cancel_and_close
+  :button or :escape | some(:pictures(_, _)) => :cancel
+}
 
 pub view SaveDialog(on.close) {
-  var progress = 0.0
-  var notice = ""
-  var from_picture = "1"
-  var pictures = Progress(1, playback.ticks_per_lap)
-  var time_spent = 0s
+  live saving = saver()
+
+  fn try_to_leave(way: WayOut) {
+    response = response_to(way, @saving.headway)
+    if response is :cancel | :cancel_and_close { @saving.cancel() }
+    if response is :close | :cancel_and_close { on.close() }
+  }
+
+  // Escape also sends on.close, just before on.cancel. That's harmless, since a click outside never
+  // does more than Escape would. A click that's ignored mustn't even take the focus from Cancel.
+  <dialog.Dialog
+    class="save-dialog"
+    aria-label="Save"
+    on.close={try_to_leave(:click_outside)}
+    on.cancel={try_to_leave(:escape)}
+    on.mousedown={if @saving.is_busy and event.target_is_self { event.prevent_default() }}
+  >
+    <h2>"Save"</h2>
+    <ThisMoment saving={@saving}/>
+    <WholeLap saving={@saving}/>
+    <h3>"The house, to open again"</h3>
+    <button type="button" class="house" disabled={@saving.is_busy} on.click={@saving.save_house()}>
+      "Save the house"
+    </button>
+    <Footer saving={@saving} on.leave={try_to_leave(:button)}/>
+  </dialog.Dialog>
+}
+
+view ThisMoment(saving: saver) {
   live moment: Subject = :zoom(Instant {
     tick: playback.tick,
     ticks_per_lap: playback.ticks_per_lap,
     twist: F64(studio.current.twist),
   })
 
-  live is_busy = save.running or save_pictures.running
-
-  fn make(product: Product, size: Int) -> File {
-    // Another tab may change the design before this is done.
-    design = copy studio.current
-    match product {
-      :still =>
-        await exports.still(design.house, design.shot(@moment, size), done => @progress = done)
-      :animation => await exports.animation(design, size, done => @progress = done)
-    }
-  }
-
-  action save(product: Product, size: Int) {
-    skip if running
-
-    (@progress, @notice) = (0.0, "Painting…")
-    file = await make(product, size) catch _ {
-      @notice = "This browser couldn't make that. Try a smaller size."
-      return
-    }
-
-    download(file)
-  }
-
-  fn download(file: File) {
-    Files.download(file)
-    @notice = "Saved {file.name}."
-  }
-
-  action save_pictures(size: Int) {
-    skip if running
-
-    design = copy studio.current
-    count = design.ticks_per_lap()
-    first = numbered.parse_number(@from_picture, count) else {
-      @notice = "“From picture” must be a whole number from 1 to {count}."
-      Window.focus("from-picture")
-      return
-    }
-
-    began = Clock.monotonic()
-    (@pictures, @notice) = (Progress(first, count), "Painting…")
-
-    // Even a panic, as when a worker runs out of memory, has to end by saying what was saved.
-    await tasks.isolated(() => await exports.save_pictures(design, size, first, latest => {
-      (@pictures, @progress) = (latest, latest.share_done())
-      @time_spent = Clock.monotonic() - began
-    })) catch _ {
-      @notice = "This browser couldn't go on. {captions.saved_pictures(@pictures)}"
-      return
-    }
-
-    @notice = captions.saved_pictures(@pictures)
-  }
-
-  // Numbered pictures are only stopped, so that the dialog can stay and say which were saved.
-  fn close() {
-    if save_pictures.running {
-      save_pictures.stop()
-      @notice = "Canceled. {captions.saved_pictures(@pictures)}"
-      return
-    }
-
-    save.stop()
-    on.close()
-  }
-
-  // A click outside sends on.close, and Escape sends that and then on.cancel. While Save paints,
-  // only Escape counts, and the click doesn't even take the focus from Cancel.
-  <dialog.Dialog
-    class="save-dialog"
-    aria-label="Save"
-    on.close={if not @is_busy { close() }}
-    on.cancel={if @is_busy { close() }}
-    on.mousedown={if @is_busy and event.target_is_self { event.prevent_default() }}
+  <div
+    class="preview"
+    style.aspect-ratio="{studio.current.format.across} / {studio.current.format.down}"
   >
-    <h2>"Save"</h2>
-    <div
-      class="preview"
-      style.aspect-ratio="{studio.current.format.across} / {studio.current.format.down}"
-    >
-      <Picture house={studio.house} subject={@moment} label="This moment"/>
-    </div>
-    <h3>"This moment, as a still picture"</h3>
-    <Sizes sizes={still_sizes} is_disabled={@is_busy} on.choose={save(:still, value)}/>
-    if studio.flight is none {
-      <h3>"The whole lap, as a GIF or numbered pictures"</h3>
-      <p class="note">"There's no lap until some frames lead back to the starting room."</p>
+    <Picture house={studio.house} subject={@moment} label="This moment"/>
+  </div>
+  <h3>"This moment, as a still picture"</h3>
+  <Sizes
+    sizes={still_sizes}
+    is_disabled={saving.is_busy}
+    on.choose={saving.start(:still(@moment), value)}
+  />
+}
+
+view WholeLap(saving: saver) {
+  var from_picture = "1"
+
+  fn start_pictures(size: Int) {
+    count = studio.current.ticks_per_lap()
+    if numbered.parse_number(@from_picture, count) is some(first) {
+      saving.start(:pictures(first), size)
     } else {
-      <h3>"The whole lap, as a looping GIF"</h3>
-      <Sizes sizes={animation_sizes} is_disabled={@is_busy} on.choose={save(:animation, value)}/>
-      <h3>"The whole lap, as numbered pictures"</h3>
-      <p class="note">
-        "{playback.ticks_per_lap} PNGs at {studio.current.rate} frames a second, in ZIPs."
-      </p>
-      <div class="options">
-        <label>
-          <input
-            type="checkbox"
-            role="switch"
-            disabled={@is_busy}
-            checked={studio.current.has_blur}
-            on.change={studio.change(it => it.has_blur = checked)}
-          />
-          "Motion blur"
-        </label>
-        <label>
-          "From picture"
-          <input
-            id="from-picture"
-            inputmode="numeric"
-            disabled={@is_busy}
-            value={edit @from_picture}
-          />
-        </label>
-      </div>
-      <Sizes
-        sizes={numbered_sizes}
-        suffix=", numbered"
-        is_disabled={@is_busy}
-        on.choose={save_pictures(value)}
-      />
+      saving.refuse("“From picture” must be a whole number from 1 to {count}.")
+      Window.focus("from-picture")
     }
-    <h3>"The house, to open again"</h3>
-    <button
-      type="button"
-      class="house"
-      disabled={@is_busy}
-      on.click={download(exports.saved_house(studio.current))}
-    >
-      "Save the house"
+  }
+
+  if studio.flight is none {
+    <h3>"The whole lap, as a GIF or numbered pictures"</h3>
+    <p class="note">"There's no lap until some frames lead back to the starting room."</p>
+  } else {
+    <h3>"The whole lap, as a looping GIF"</h3>
+    <Sizes
+      sizes={animation_sizes}
+      is_disabled={saving.is_busy}
+      on.choose={saving.start(:animation, value)}
+    />
+    <h3>"The whole lap, as numbered pictures"</h3>
+    <p class="note">
+      "{playback.ticks_per_lap} PNGs at {studio.current.rate} frames a second, in ZIPs."
+    </p>
+    <PictureOptions from_picture={edit @from_picture} is_disabled={saving.is_busy}/>
+    <Sizes
+      sizes={numbered_sizes}
+      suffix=", numbered"
+      is_disabled={saving.is_busy}
+      on.choose={start_pictures(value)}
+    />
+  }
+}
+
+view PictureOptions(edit from_picture: Text, is_disabled: Bool) {
+  <div class="options">
+    <label>
+      <input
+        type="checkbox"
+        role="switch"
+        disabled={is_disabled}
+        checked={studio.current.has_blur}
+        on.change={studio.change(it => it.has_blur = checked)}
+      />
+      "Motion blur"
+    </label>
+    <label>
+      "From picture"
+      <input
+        id="from-picture"
+        inputmode="numeric"
+        disabled={is_disabled}
+        value={edit @from_picture}
+      />
+    </label>
+  </div>
+}
+
+view Footer(saving: saver, on.leave) {
+  <footer>
+    // This changes too often for a screen reader to announce, so it's outside the status.
+    if saving.headway is some(:pictures(progress, spent)) {
+      <p class="reached">{captions.reached(progress, spent)}</p>
+    }
+    <p role="status">{saving.notice}</p>
+    if saving.headway is some(headway) {
+      <progress aria-label="Painted so far" value={headway.share_done()}></progress>
+    }
+    <button class="ghost" autofocus={saving.is_busy} on.click={on.leave()}>
+      if saving.is_busy { "Cancel" } else { "Close" }
     </button>
-    <footer>
-      // This changes too often for a screen reader to announce, so it's outside the status.
-      if save_pictures.running {
-        <p class="reached">{captions.reached(@pictures, @time_spent)}</p>
-      }
-      <p role="status">{@notice}</p>
-      if @is_busy {
-        <progress aria-label="Painted so far" value={@progress}></progress>
-      }
-      <button class="ghost" autofocus={@is_busy} on.click={close()}>
-        if @is_busy { "Cancel" } else { "Close" }
-      </button>
-    </footer>
-  </dialog.Dialog>
+  </footer>
 }
 
 // A screen reader says `suffix` after each size, to tell it from the same size in another row.
