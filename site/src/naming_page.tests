@@ -1,9 +1,9 @@
 // A page test can't compose a word, so that's in test/composing.py.
 import json
-import test_tabs { BrowserTab, role }
+import test_tabs { role }
 import ./design { Design }
 import ./examples { Example }
-import ./visitor { kept_design, open_file, open_stopped }
+import ./visitor { kept_design, open_stopped, save_and_reopen }
 
 with test_tabs
 
@@ -16,18 +16,6 @@ fn saved_with(name: Str) -> Text {
 
 fn design_with(name: Str) -> Design { json.decode<Design>(saved_with(name)) }
 
-// Saves the house, starts from an empty room, and opens the file.
-fn save_and_open(tab: BrowserTab) {
-  tab.click("Save")
-  tab.click("Save the house")
-  tab.click("Close")
-  tab.add_file("house.json", "application/json", tab.downloads()[0].body)
-  tab.click("Start from")
-  tab.click("An empty room")
-  tab.click("Replace them")
-  open_file(tab, "house.json")
-}
-
 test "work that's kept with a longer name loads with that name cut, and loses nothing else" {
   set_time_limit(120s)
   tab = open_stopped()
@@ -35,7 +23,8 @@ test "work that's kept with a longer name loads with that name cut, and loses no
   tab.reload()
   expect tab.texts(role(:tab)) == ["Grandmother's workro", "Parlor", "Attic"]
   expect not tab.is_visible(warning)
-  save_and_open(tab)
+  tab.click("Save")
+  save_and_reopen(tab)
   expect kept_design(tab) == design_with("Grandmother's workro")
 }
 

@@ -4,7 +4,7 @@ import ./picture { Instant, Shot, Subject, paint }
 import ./png_reader { pixels_of }
 import ./samples { is_average, small_file, small_house }
 import ./ui/exports { PartSize }
-import ./visitor { open_stopped, press_outside, shows }
+import ./visitor { open_stopped, press_outside, shows, wait_for_save }
 import ./zip_reader { files_in }
 
 with test_tabs
@@ -14,8 +14,6 @@ fn open_small_house() -> BrowserTab {
   tab.store(:unsent, "design", small_file)
   tab
 }
-
-fn finish(tab: BrowserTab) { expect becomes_true(30s, () => tab.is_visible("Close")) }
 
 // What a ZIP with these pictures should list.
 fn names(first: Int, last: Int) -> List<Text> {
@@ -35,14 +33,14 @@ test "a short lap is one ZIP, whose pictures are their stills, wherever it begin
   tab.click("Save")
   expect tab.is_visible("48 PNGs at 24 frames a second, in ZIPs.")
   tab.click("1920 × 1080, numbered")
-  finish(tab)
+  wait_for_save(tab)
   expect tab.is_visible("Pictures 1 to 48 were saved.")
   tab.click("1920 × 1080")
-  finish(tab)
+  wait_for_save(tab)
 
   tab.type("From picture", "46")
   tab.click("1920 × 1080, numbered")
-  finish(tab)
+  wait_for_save(tab)
   expect tab.is_visible("Pictures 46 to 48 were saved.")
 
   [zip, still, rest] = tab.downloads() else panic("there should be three files")
@@ -63,7 +61,7 @@ test "a lap that's finished later comes in a ZIP that's named after its own pict
   for first in ["538", "540"] {
     tab.type("From picture", first)
     tab.click("1280 × 960, numbered")
-    finish(tab)
+    wait_for_save(tab)
   }
 
   expect tab.downloads().map(zip => zip.name)
@@ -78,7 +76,7 @@ test "a moment has the same pixels at another rate" {
   tab.click("Save")
   tab.type("From picture", "61")
   tab.click("1920 × 1080, numbered")
-  finish(tab)
+  wait_for_save(tab)
   files = files_in(tab.downloads()[0].body)
   expect files.keys() == names(61, 120)
   expect pixels_of(files["lap-0061.png"]) == sharp_picture(25, 1920, 1080)
@@ -105,7 +103,7 @@ test "the keyboard alone can save the last picture at the largest size" {
   expect tab.is_focused("From picture")
   for key in ["4", "8", "tab", "tab", "tab", "enter"] { tab.press(key) }
   expect tab.is_focused("Cancel")
-  finish(tab)
+  wait_for_save(tab)
   expect tab.is_visible("Picture 48 was saved.") and tab.is_focused("Close")
   files = files_in(tab.downloads()[0].body)
   expect files.keys() == names(48, 48)
@@ -121,9 +119,9 @@ test "motion blur is in the numbered pictures, and not on the screen or in a sti
   moment = Subject.zoom(Instant { tick: 0, ticks_per_lap: 48, twist: 1.0 })
   expect shows(tab, "This moment", small_house(), moment)
   tab.click("1280 × 720, numbered")
-  finish(tab)
+  wait_for_save(tab)
   tab.click("1920 × 1080")
-  finish(tab)
+  wait_for_save(tab)
   tab.click("Close")
   expect shows(tab, "The endless zoom", small_house(), moment)
 
@@ -167,7 +165,7 @@ test "the parts of a long lap have each frame once, of the design as it was at f
   tab.click("1280 × 720, numbered")
   tab.store(:unsent, "design", small_file.replace("emerald", "rose").replace("24", "30"))
   expect becomes_true(30s, () => not tab.downloads().is_empty()) and tab.is_visible("Cancel")
-  finish(tab)
+  wait_for_save(tab)
 
   var saved = 0, room_left = 0
   for zip in tab.downloads() {
@@ -220,7 +218,7 @@ test "a click outside Save doesn't stop a lap, though Escape does" {
   tab.click("Save")
   tab.click("1280 × 720, numbered")
   press_outside(tab)
-  finish(tab)
+  wait_for_save(tab)
   expect tab.is_visible("Pictures 1 to 48 were saved.")
   expect tab.downloads().map(zip => files_in(zip.body).keys()) == [names(1, 48)]
   press_outside(tab)
@@ -238,7 +236,7 @@ test "a failure saves no unfinished part, and says so" with PartSize = SmallPart
   tab = open_small_house()
   tab.click("Save")
   tab.click("1280 × 720, numbered")
-  finish(tab)
+  wait_for_save(tab)
   expect tab.is_visible("This browser couldn't go on. No pictures were saved.")
   expect tab.downloads().is_empty()
 }

@@ -1,10 +1,12 @@
 import crc
-import test_tabs { becomes_true, css, role, wait }
+import test_tabs { css, role, wait }
 import ./design { Design }
 import ./examples { Example, three_rooms }
 import ./png_reader { pixels_of }
 import ./samples { bad_files, small_file }
-import ./visitor { counter, kept_design, open_file, open_stopped, route }
+import ./visitor {
+  counter, kept_design, open_file, open_stopped, route, save_and_reopen, saved_file,
+}
 
 with test_tabs
 
@@ -24,12 +26,7 @@ test "a saved house opens with all of its design, as one step of Undo" {
   tab.type("Frame rate", "30 fps")
   tab.click("Save")
   tab.click("Motion blur")
-  tab.click("Save the house")
-  tab.click("Close")
-  tab.add_file("house.json", "application/json", tab.downloads()[0].body)
-  tab.click("Start from")
-  tab.click("An empty room")
-  tab.click("Replace them")
+  save_and_reopen(tab)
 
   var expected = Design {
     house: three_rooms(),
@@ -42,7 +39,6 @@ test "a saved house opens with all of its design, as one step of Undo" {
 
   expected.house.rename(0, name)
   expected.house.start_in(2)
-  open_file(tab, "house.json")
   expect not tab.is_visible(question) and kept_design(tab) == expected
   expect counter(tab) == "1 / 210" and route(tab)[0] == "Attic → {name} → Parlor → Attic"
   tab.click("Undo")
@@ -71,8 +67,8 @@ test "an older file opens, and its still has the pixels that it had" {
   tab.type("Moment", "200")
   tab.click("Save")
   tab.click("1080 × 1920")
-  expect becomes_true(10s, () => tab.is_visible("Saved room-inside-itself.png."))
-  expect crc.crc32(0, pixels_of(tab.downloads()[0].body)) == 4033248889
+  file = saved_file(tab, "room-inside-itself.png")
+  expect crc.crc32(0, pixels_of(file.body)) == 4033248889
 }
 
 test "a bad file gets a message and no question, and changes nothing" {

@@ -6,7 +6,8 @@ import ./samples {
   attic_frame, parlor_frame, small_attic_frame, study_frame, three_rooms_reversing,
 }
 import ./visitor {
-  counter, kept_design, open_file, open_stopped, remove_room, route, shows, tab_to, zoom_shows,
+  counter, kept_design, open_stopped, remove_room, route, save_and_reopen, shows, tab_to,
+  zoom_shows,
 }
 
 with test_tabs
@@ -77,13 +78,7 @@ test "a frame stays reversed through other changes, a reload and a file" {
   expect tab.is_checked("Reversed")
 
   tab.click("Save")
-  tab.click("Save the house")
-  tab.click("Close")
-  tab.add_file("house.json", "application/json", tab.downloads()[0].body)
-  tab.click("Start from")
-  tab.click("An empty room")
-  tab.click("Replace them")
-  open_file(tab, "house.json")
+  save_and_reopen(tab)
   tab.click(role(:tab, "Attic"))
   tab.focus(small_frame)
   expect kept_design(tab) == design and tab.is_checked("Reversed")

@@ -7,7 +7,7 @@ import ./house_file
 import ./picture { Instant, Shot, Subject, paint }
 import ./png_reader { pixels_of }
 import ./samples { difference, small_file }
-import ./visitor { open_flying, open_stopped, press_outside, shows }
+import ./visitor { open_flying, open_stopped, press_outside, saved_file, shows, wait_for_save }
 
 with test_tabs
 
@@ -22,8 +22,7 @@ test "a moment is saved as a large PNG in the chosen shape" {
   expect shows(tab, "This moment", three_rooms(), moment)
   tab.click("1080 × 1920")
   expect tab.is_disabled("2160 × 3840")
-  expect becomes_true(10s, () => tab.is_visible("Saved room-inside-itself.png."))
-  [file] = tab.downloads() else panic("there should be one file")
+  file = saved_file(tab, "room-inside-itself.png")
   expect file.body[1..4] == "PNG" and file.body.be32(16) == 1080 and file.body.be32(20) == 1920
   expect pixels_of(file.body)
     == paint(three_rooms(), Shot { subject: moment, width: 1080, height: 1920 }, 0, 1920)
@@ -37,8 +36,7 @@ test "each larger still has the size on its button, and is painted from top to b
   tab.press_in(css("[role=slider]"), "left")
   tab.click("Save")
   tab.click("{width} × {height}")
-  expect becomes_true(10s, () => tab.is_visible("Saved room-inside-itself.png."))
-  [file] = tab.downloads() else panic("there should be one file")
+  file = saved_file(tab, "room-inside-itself.png")
   expect file.body.be32(16) == width and file.body.be32(20) == height
 
   pixels = pixels_of(file.body)
@@ -74,7 +72,8 @@ test "whatever Save is painting, a click or tap outside does nothing until it's 
     tab.click(css(":nth-child({row + 1} of .sizes) > button:first-child"))
     press_outside(tab, is_touch: is_touch)
     expect tab.is_visible("Painting…") and tab.is_focused("Cancel")
-    expect becomes_true(30s, () => tab.is_visible("Close")) and tab.downloads().size == row + 1
+    wait_for_save(tab)
+    expect tab.downloads().size == row + 1
   }
 
   expect tab.downloads().map(file => file.name)
@@ -95,11 +94,10 @@ test "Escape closes Save, and drops a still or a GIF that's being painted" {
   }
 }
 
-fn saved_gif(tab: BrowserTab, width: Int, height: Int) -> Gif {
+fn make_gif(tab: BrowserTab, width: Int, height: Int) -> Gif {
   tab.click("Save")
   tab.click("{width} × {height}")
-  expect becomes_true(10s, () => tab.is_visible("Saved room-inside-itself.gif."))
-  gif = Gif(tab.downloads()[0].body)
+  gif = Gif(saved_file(tab, "room-inside-itself.gif").body)
   expect (gif.width, gif.height) == (width, height) and gif.loops_forever
   gif
 }
@@ -115,7 +113,7 @@ test "a lap is saved as a GIF that has each of its frames once, in order" {
   tab.type("Frame rate", each("24 fps", "60 fps"))
   tab.type("Picture shape", "Wide 16:9")
   tab.press_in(css("[role=slider]"), "right")
-  gif = saved_gif(tab, 320, 180)
+  gif = make_gif(tab, 320, 180)
   expect gif.frames.map(frame => frame.hundredths) == [4; 50]
 
   palette = film.palette_for(Design { house: three_rooms(), twist: 1, seconds: 2, format: :wide })
@@ -138,7 +136,7 @@ test "each larger GIF shows what the screen does, a second into the lap" {
   instant = Instant { tick: 60, ticks_per_lap: 180, twist: -1.0 }
   expect shows(tab, "The endless zoom", three_rooms(), :zoom(instant))
 
-  gif = saved_gif(tab, width, height)
+  gif = make_gif(tab, width, height)
   expect gif.frames.map(frame => frame.hundredths) == [4; 75]
   expect difference(painted(instant, width, height), gif.pixels(25)) < 3.0
 }
@@ -179,7 +177,7 @@ test "each save fills the bar from empty, and only numbered pictures are counted
     expect bar(tab) < 0.3 and tab.is_visible("Painting…")
     expect tab.count(css(".reached")) == if size.ends_with("numbered") { 1 } else { 0 }
     expect becomes_true(30s, () => bar(tab) > 0.5)
-    expect becomes_true(30s, () => tab.is_visible("Close"))
+    wait_for_save(tab)
     expect tab.count(css("progress, .reached")) == 0
   }
 }

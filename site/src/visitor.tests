@@ -1,6 +1,6 @@
 // Helpers for the page tests.
 import json
-import test_tabs { BrowserTab, TestColor, css, open_blank_tab, role, wait }
+import test_tabs { BrowserTab, TestColor, TestFile, becomes_true, css, open_blank_tab, role, wait }
 import ./design { Design }
 import ./house { House }
 import ./picture { Instant, Shot, Subject, paint }
@@ -31,6 +31,29 @@ pub fn open_file(tab: BrowserTab, name: Str) {
   tab.click("Start from")
   tab.click("Open a house…")
   tab.type(css("#house-file"), name)
+}
+
+// With Save open, this saves the house, starts from an empty room, and opens the file.
+pub fn save_and_reopen(tab: BrowserTab) {
+  tab.click("Save the house")
+  tab.click("Close")
+  tab.add_file("house.json", "application/json", tab.downloads()[0].body)
+  tab.click("Start from")
+  tab.click("An empty room")
+  tab.click("Replace them")
+  open_file(tab, "house.json")
+}
+
+pub fn wait_for_save(tab: BrowserTab, at_most: Duration = 30s) {
+  expect becomes_true(at_most, () => tab.is_visible("Close"))
+}
+
+// Waits for a still or a GIF, which has to be the only file that's saved.
+pub fn saved_file(tab: BrowserTab, name: Str) -> TestFile {
+  wait_for_save(tab, at_most: 10s)
+  [file] = tab.downloads() else panic("there should be one file")
+  expect file.name == name and tab.is_visible("Saved {name}.")
+  file
 }
 
 pub fn remove_room(tab: BrowserTab) {

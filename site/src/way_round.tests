@@ -1,5 +1,5 @@
 // Which way round a picture is, judged by where its furniture is seen.
-import test_tabs { BrowserTab, becomes_true, role, wait }
+import test_tabs { BrowserTab, role, wait }
 import ./design { Design }
 import ./examples { three_rooms }
 import ./gif/reader { Gif }
@@ -13,7 +13,7 @@ import ./samples {
   difference, frame_of, house_of, parlor_frame, small_attic_frame, study_frame,
   three_rooms_reversing,
 }
-import ./visitor { canvas_size, counter, open_stopped }
+import ./visitor { canvas_size, counter, open_stopped, wait_for_save }
 import ./zip_reader { files_in }
 
 // Something that has a color of its own, and where that is in its room.
@@ -94,13 +94,6 @@ fn cat_side_on(tab: BrowserTab, label: Str) -> Text {
   )
 }
 
-fn save(tab: BrowserTab, size: Str) -> List<u8> {
-  before = tab.downloads().size
-  tab.click(size)
-  expect becomes_true(30s, () => tab.downloads().size > before and tab.is_visible("Close"))
-  tab.downloads()[before].body
-}
-
 // With two reversed frames, the lap's middle is the second room. With one, that's a quarter of the
 // way, and three quarters has the room the right way round.
 test "the screen and all that's saved have the cat on the same side, and the workshop on its own"
@@ -118,9 +111,15 @@ test "the screen and all that's saved have the cat on the same side, and the wor
 
   tab.click("Save")
   expect cat_side_on(tab, "This moment") == side
-  expect cat_side_in(pixels_of(save(tab, "1920 × 1440")), 1920) == side
-  expect cat_side_in(Gif(save(tab, "320 × 240")).pixels(gif_frame), 320) == side
   tab.type("From picture", "{number}")
-  pictures = files_in(save(tab, "1280 × 960, numbered"))
+  for size in ["1920 × 1440", "320 × 240", "1280 × 960, numbered"] {
+    tab.click(size)
+    wait_for_save(tab)
+  }
+
+  [still, gif, zip] = tab.downloads() else panic("there should be three files")
+  expect cat_side_in(pixels_of(still.body), 1920) == side
+  expect cat_side_in(Gif(gif.body).pixels(gif_frame), 320) == side
+  pictures = files_in(zip.body)
   expect cat_side_in(pixels_of(pictures["lap-{number.zero_pad(4)}.png"]), 1280) == side
 }
