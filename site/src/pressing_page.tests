@@ -1,12 +1,12 @@
 // Pressing and dragging pieces, in windows so short that the settings have to be scrolled to.
 import random
-import test_tabs { BrowserTab, css, open_blank_tab, role, wait }
+import test_tabs { BrowserTab, css, role, wait }
 import ./design { Design }
 import ./examples { Example, three_rooms }
 import ./house { Place }
 import ./piece { Pose }
 import ./plane { Point }
-import ./visitor { kept_design }
+import ./visitor { Device, kept_design, open_stopped }
 
 with test_tabs
 
@@ -14,45 +14,15 @@ const easel = css(".easel svg")
 const cat = role(:button, "Cat")
 const frame = role(:button, "Frame showing Parlor")
 
-data Device { width: Int, height: Int, is_touched: Bool }
-
-const laptop = Device { width: 1366, height: 650, is_touched: false }
-const phone = Device { width: 390, height: 664, is_touched: true }
+const laptop = Device { width: 1366, height: 650, pointer: :mouse }
+const phone = Device { width: 390, height: 664, pointer: :finger }
 
 // Selects the Study's frame, and scrolls to the end of its settings.
 fn open_scrolled(device: Device) -> BrowserTab {
-  tab = open_blank_tab()
-  if device.is_touched { tab.add_touch_screen() }
-  tab.resize(device.width, device.height)
-  tab.set_frame_rate(4)
-  tab.set_reduced_motion(true)
-  tab.visit("/")
+  tab = open_stopped(device: device)
   tab.click(frame)
   tab.scroll_by(frame, 0.0, 2000.0)
   tab
-}
-
-// These steps go by the window, as a hand does, wherever the room may have got to.
-fn on_page(tab: BrowserTab, at: (F64, F64)) -> (F64, F64) {
-  page = tab.bounding_box(css("html"))
-  (at.0 - page.x, at.1 - page.y)
-}
-
-fn Device.press(self, tab: BrowserTab, at: (F64, F64)) {
-  (x, y) = on_page(tab, at)
-  if @is_touched { return tab.finger_down(css("html"), x, y) }
-  tab.point_at(css("html"), x, y)
-  tab.pointer_down()
-}
-
-fn Device.slide(self, tab: BrowserTab, to: (F64, F64)) {
-  (x, y) = on_page(tab, to)
-  if @is_touched { tab.finger_move(css("html"), x, y) } else { tab.point_at(css("html"), x, y) }
-}
-
-fn Device.lift(self, tab: BrowserTab) {
-  if @is_touched { tab.finger_up() } else { tab.pointer_up() }
-  wait(500ms)
 }
 
 fn middle_of(tab: BrowserTab, target: Str) -> (F64, F64) {
@@ -67,9 +37,10 @@ test "after a frame's settings, a cat that's dragged to the right stays on the f
   device = each(laptop, phone)
   tab = open_scrolled(device)
   (x, y) = middle_of(tab, cat)
-  device.press(tab, (x, y))
-  device.slide(tab, (x + 40.0, y))
-  device.lift(tab)
+  device.pointer.press(tab, (x, y))
+  device.pointer.slide(tab, (x + 40.0, y))
+  device.pointer.lift(tab)
+  wait(500ms)
 
   // The room's 800 take 320 pixels on the laptop, and 354 on the phone.
   expect selected(tab) == "Cat"
@@ -84,8 +55,9 @@ test "after a frame's settings, a still tap selects the piece that's under it" {
   set_time_limit(120s)
   piece = each("Armchair", "Cat")
   tab = open_scrolled(phone)
-  phone.press(tab, middle_of(tab, role(:button, piece)))
-  phone.lift(tab)
+  phone.pointer.press(tab, middle_of(tab, role(:button, piece)))
+  phone.pointer.lift(tab)
+  wait(500ms)
   expect selected(tab) == piece
   expect kept_design(tab) is none and tab.is_disabled("Undo")
 }
@@ -115,11 +87,12 @@ fn check_stroke(device: Device, stroke: Stroke) {
   (piece, (x, y)) = (pieces[place.piece], middles[place.piece])
   room = tab.bounding_box(easel)
 
-  device.press(tab, (x, y))
+  device.pointer.press(tab, (x, y))
   expect tab.bounding_box(easel) == room
-  if not device.is_touched { tab.scroll_by(easel, 0.0, F64(stroke.scrolled_during)) }
-  device.slide(tab, (x + F64(stroke.across), y + F64(stroke.down)))
-  device.lift(tab)
+  if device.pointer == :mouse { tab.scroll_by(easel, 0.0, F64(stroke.scrolled_during)) }
+  device.pointer.slide(tab, (x + F64(stroke.across), y + F64(stroke.down)))
+  device.pointer.lift(tab)
+  wait(500ms)
 
   // Places are whole numbers, so the piece may end on either side of the exact one.
   fresh = Example.three_rooms.design()
@@ -142,7 +115,7 @@ test "in any window, a press selects the piece under it, which moves as the poin
   device = Device {
     width: 320 + dice.below(1100),
     height: 560 + dice.below(400),
-    is_touched: seed % 2 == 0,
+    pointer: if seed % 2 == 0 { :finger } else { :mouse },
   }
 
   stroke = Stroke {
@@ -172,8 +145,9 @@ test "a tap that slips selects the piece that it moved, and not the one that it 
   tab = open_scrolled(phone)
   box = tab.bounding_box(cat)
   (x, y) = (box.x + 1.0, box.y + box.height - 4.0)
-  phone.press(tab, (x, y))
-  phone.slide(tab, (x + 6.0, y))
-  phone.lift(tab)
+  phone.pointer.press(tab, (x, y))
+  phone.pointer.slide(tab, (x + 6.0, y))
+  phone.pointer.lift(tab)
+  wait(500ms)
   expect selected(tab) == "Cat"
 }

@@ -7,7 +7,9 @@ import ./house_file
 import ./picture { Instant, Shot, Subject, paint }
 import ./png_reader { pixels_of }
 import ./samples { difference, small_file }
-import ./visitor { open_flying, open_stopped, press_outside, saved_file, shows, wait_for_save }
+import ./visitor {
+  Pointer, open_flying, open_stopped, press_outside, saved_file, shows, wait_for_save,
+}
 
 with test_tabs
 
@@ -63,14 +65,14 @@ test "the zoom holds its moment while the dialog is open, and Cancel saves nothi
 // Save has a row of sizes for each thing that it paints, and this tries every row.
 test "whatever Save is painting, a click or tap outside does nothing until it's done" {
   set_time_limit(300s)
-  is_touch = each(false, true)
+  pointer = each(Pointer.mouse, Pointer.finger)
   tab = open_stopped()
   tab.store(:unsent, "design", small_file)
   tab.click("Save")
   rows = tab.count(css(".sizes"))
   for row in 0..rows {
     tab.click(css(":nth-child({row + 1} of .sizes) > button:first-child"))
-    press_outside(tab, is_touch: is_touch)
+    press_outside(tab, pointer: pointer)
     expect tab.is_visible("Painting…") and tab.is_focused("Cancel")
     wait_for_save(tab)
     expect tab.downloads().size == row + 1
@@ -78,7 +80,7 @@ test "whatever Save is painting, a click or tap outside does nothing until it's 
 
   expect tab.downloads().map(file => file.name)
     == ["room-inside-itself.png", "room-inside-itself.gif", "room-inside-itself-0001-0048.zip"]
-  press_outside(tab, is_touch: is_touch)
+  press_outside(tab, pointer: pointer)
   expect tab.count(css("dialog")) == 0
 }
 

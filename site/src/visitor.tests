@@ -5,23 +5,55 @@ import ./design { Design }
 import ./house { House }
 import ./picture { Instant, Shot, Subject, paint }
 
-// Every frame is really painted, so the window is small and the frames are few.
-fn small_tab() -> BrowserTab {
+// A mouse or a finger. Its points are the window's, as a hand's are, however the page is scrolled.
+pub type Pointer = mouse | finger
+
+const page = css("html")
+
+// A test can press only on what isn't behind a dialog, so `layer` has to be any dialog that's open.
+pub fn Pointer.press(self, tab: BrowserTab, at: (F64, F64), layer: Str = page) {
+  (x, y) = measured_from(tab, layer, at)
+  if self == :finger { return tab.finger_down(layer, x, y) }
+  tab.point_at(layer, x, y)
+  tab.pointer_down()
+}
+
+pub fn Pointer.slide(self, tab: BrowserTab, to: (F64, F64)) {
+  (x, y) = measured_from(tab, page, to)
+  if self == :finger { tab.finger_move(page, x, y) } else { tab.point_at(page, x, y) }
+}
+
+pub fn Pointer.lift(self, tab: BrowserTab) {
+  if self == :finger { tab.finger_up() } else { tab.pointer_up() }
+}
+
+fn measured_from(tab: BrowserTab, target: Str, at: (F64, F64)) -> (F64, F64) {
+  box = tab.bounding_box(target)
+  (at.0 - box.x, at.1 - box.y)
+}
+
+pub data Device { width: Int, height: Int, pointer: Pointer }
+
+// Every frame is really painted, so the usual window is small and the frames are few.
+const small_window = Device { width: 880, height: 500, pointer: :mouse }
+
+fn blank_tab(device: Device) -> BrowserTab {
   tab = open_blank_tab()
-  tab.resize(880, 500)
+  if device.pointer == :finger { tab.add_touch_screen() }
+  tab.resize(device.width, device.height)
   tab.set_frame_rate(4)
   tab
 }
 
 pub fn open_flying() -> BrowserTab {
-  tab = small_tab()
+  tab = blank_tab(small_window)
   tab.visit("/")
   tab
 }
 
 // Someone who asks for less motion finds the zoom stopped at its first frame.
-pub fn open_stopped() -> BrowserTab {
-  tab = small_tab()
+pub fn open_stopped(device: Device = small_window) -> BrowserTab {
+  tab = blank_tab(device)
   tab.set_reduced_motion(true)
   tab.visit("/")
   tab
@@ -61,16 +93,11 @@ pub fn remove_room(tab: BrowserTab) {
   tab.click("Remove it")
 }
 
-// An open dialog gets the presses on all of the window, so this goes by a point that's left of it.
-pub fn press_outside(tab: BrowserTab, is_touch: Bool = false) {
-  if is_touch {
-    tab.finger_down(css("dialog"), -10.0, 50.0)
-    tab.finger_up()
-  } else {
-    tab.point_at(css("dialog"), -10.0, 50.0)
-    tab.pointer_down()
-    tab.pointer_up()
-  }
+// Presses just to the left of the dialog that's open.
+pub fn press_outside(tab: BrowserTab, pointer: Pointer = :mouse) {
+  dialog = tab.bounding_box(css("dialog"))
+  pointer.press(tab, (dialog.x - 10.0, dialog.y + 50.0), layer: css("dialog"))
+  pointer.lift(tab)
 }
 
 pub fn tab_to(tab: BrowserTab, target: Str) {
