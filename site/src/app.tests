@@ -1,6 +1,6 @@
 import test_tabs { css, role, wait }
 import ./examples { three_rooms }
-import ./visitor { open_flying, open_stopped, route, zoom_shows }
+import ./visitor { counter, open_flying, open_stopped, route, zoom_shows }
 
 with test_tabs
 
@@ -17,14 +17,14 @@ test "choosing a moment stops the zoom there" {
   tab = open_flying()
   tab.type("Moment", "200")
   expect zoom_shows(tab, three_rooms(), 200) and not zoom_shows(tab, three_rooms(), 201)
-  expect tab.is_visible("Play") and tab.texts(css(".counter")) == ["201 / 540"]
+  expect tab.is_visible("Play") and counter(tab) == "201 / 540"
 }
 
 test "a lap takes as long as it's set to, and then begins again" {
   tab = open_stopped()
   tab.type("Moment", "270")
   tab.type("Lap", "2")
-  expect tab.texts(css(".counter")) == ["61 / 120"]
+  expect counter(tab) == "61 / 120"
   tab.click("Play")
   wait(300ms)
   began = tab.value("Moment").to_int() else panic("it's a number")
@@ -47,9 +47,9 @@ test "the picture takes the shape that's chosen" {
 test "the moment after the last is the first" {
   tab = open_stopped()
   tab.press("j")
-  expect tab.texts(css(".counter")) == ["540 / 540"] and zoom_shows(tab, three_rooms(), 539)
+  expect counter(tab) == "540 / 540" and zoom_shows(tab, three_rooms(), 539)
   tab.press("l")
-  expect tab.texts(css(".counter")) == ["1 / 540"] and zoom_shows(tab, three_rooms(), 0)
+  expect counter(tab) == "1 / 540" and zoom_shows(tab, three_rooms(), 0)
 }
 
 test "the page and its help fit a phone" {

@@ -1,10 +1,8 @@
-import test_tabs { css, wait }
+import test_tabs { wait }
 import ./examples { three_rooms }
-import ./visitor { open_flying, open_stopped, zoom_shows }
+import ./visitor { dial, open_flying, open_stopped, zoom_shows }
 
 with test_tabs
-
-const dial = css("[role=slider]")
 
 test "the picture bends as the dial turns, and settles on a whole twist" {
   tab = open_flying()

@@ -2,11 +2,9 @@ import test_tabs { BrowserTab, css, role }
 import ./examples { three_rooms }
 import ./house { House, Place }
 import ./piece { Pose }
-import ./visitor { kept_design, open_stopped, route, shows, zoom_shows }
+import ./visitor { cat, easel, frame_showing, kept_design, open_stopped, route, shows, zoom_shows }
 
 with test_tabs
-
-const easel = css(".easel svg")
 
 // The study's frame begins at (-12, -86), with a size of 40.
 fn with_frame_at(pose: Pose) -> House {
@@ -41,7 +39,7 @@ test "a dragged frame moves in the room and in the zoom, and one Undo puts it ba
 
 test "the handles resize and turn a frame, and the caption follows" {
   tab = open_stopped()
-  tab.click(role(:button, "Frame showing Parlor"))
+  tab.click(frame_showing("Parlor"))
   expect tab.is_disabled("Undo")
   pull(tab, (176.0, 62.0), (82.0, -12.0))
   tab.pointer_up()
@@ -79,7 +77,7 @@ test "removing a piece in the middle of a drag moves no other" {
 
 test "the arrow keys move a piece as far as the wall" {
   tab = open_stopped()
-  tab.press_in(role(:button, "Frame showing Parlor"), "right")
+  tab.press_in(frame_showing("Parlor"), "right")
   for _ in 0..5 { tab.press("shift+up") }
   expect easel_shows(tab, with_frame_at(Pose { x: -10, y: -157, size: 40 }))
 }
@@ -87,7 +85,7 @@ test "the arrow keys move a piece as far as the wall" {
 test "pieces can be added until the room is full" {
   tab = open_stopped()
   for _ in 0..15 { tab.click("Add cat") }
-  expect tab.count(role(:button, "Cat")) == 16 and tab.is_disabled("Add frame")
+  expect tab.count(cat) == 16 and tab.is_disabled("Add frame")
   expect tab.is_visible("This room is full. It holds 24 pieces.")
 }
 
@@ -117,12 +115,12 @@ test "a piece that's brought to the front stays selected, and behind the zoom's 
 // A page test can't drag with the right button, so that's in test/right_button.py.
 test "Escape or a press on the bare wall brings back the room's settings, and changes nothing" {
   tab = open_stopped()
-  tab.click(role(:button, "Cat"))
+  tab.click(cat)
   expect tab.texts(css(".settings h2")) == ["Cat"]
   tab.press("escape")
   expect tab.texts(css(".settings h2")) == ["Study"]
 
-  tab.click(role(:button, "Cat"))
+  tab.click(cat)
   expect tab.texts(css(".settings h2")) == ["Cat"]
   tab.point_at(easel, 0.0, -270.0)
   tab.pointer_down()

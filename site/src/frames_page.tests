@@ -2,15 +2,13 @@ import test_tabs { css, role, wait }
 import ./examples { three_rooms }
 import ./house { Place }
 import ./piece { Pose }
-import ./visitor { open_flying, open_stopped, route, shows }
+import ./visitor { frame_showing, open_flying, open_stopped, route, shows }
 
 with test_tabs
 
-const study_frame = role(:button, "Frame showing Parlor")
-
 test "a frame can contain the room that it hangs in" {
   tab = open_stopped()
-  tab.click(study_frame)
+  tab.click(frame_showing("Parlor"))
   tab.click("Show Study")
   tab.type("Size", "50")
   tab.type("Turn", "-20")
@@ -21,7 +19,7 @@ test "a frame can contain the room that it hangs in" {
 
 test "the page says when no frames lead back, and flies again once one does" {
   tab = open_flying()
-  tab.click(study_frame)
+  tab.click(frame_showing("Parlor"))
   tab.click("Remove piece")
   expect route(tab)[0] == "No frames lead back to Study." and tab.is_disabled("Play")
   tab.press("k")
@@ -46,7 +44,7 @@ test "a second way back is taken only when it's asked for" {
 test "a frame that shrinks to fit as it turns is as large as before when it's turned back" {
   tab = open_stopped()
   tab.resize(880, 800)
-  tab.click(study_frame)
+  tab.click(frame_showing("Parlor"))
   tab.type("Size", "80")
   slider = tab.bounding_box("Turn")
   tab.point_at("Turn", slider.width / 2.0, slider.height / 2.0)
@@ -75,7 +73,7 @@ test "a piece stays selected as it's sent back, restyled and resized" {
 test "a frame that leads back by way of an earlier room isn't said to have no way back" {
   tab = open_stopped()
   tab.click(role(:tab, "Attic"))
-  tab.click(role(:button, "Frame showing Parlor"))
+  tab.click(frame_showing("Parlor"))
   expect tab.texts(css(".note"))
     == ["This frame leads back to Study, but the zoom would pass a room twice."]
 }

@@ -3,7 +3,7 @@ import test_tabs { css, role }
 import ./design { Design }
 import ./examples { Example }
 import ./picture { Instant }
-import ./visitor { kept_design, open_stopped, remove_room, route, shows }
+import ./visitor { dial, easel, kept_design, open_stopped, remove_room, route, shows }
 
 with test_tabs
 
@@ -59,7 +59,7 @@ test "work on any part of a design is kept, unless its maker agrees to replace i
   tab = open_stopped()
   match each("house", "twist", "seconds", "rate", "format") {
     "house" => tab.click("Add cat")
-    "twist" => tab.press_in(css("[role=slider]"), "left")
+    "twist" => tab.press_in(dial, "left")
     "seconds" => tab.type("Lap", "5")
     "rate" => tab.type("Frame rate", "24 fps")
     else => tab.type("Picture shape", "Square")
@@ -83,11 +83,11 @@ test "two tabs take turns without losing each other's work" {
 
 test "a drag ends if another tab takes away its room" {
   (first, second) = (open_stopped(), open_stopped())
-  first.point_at(css(".easel svg"), 0.0, -80.0)
+  first.point_at(easel, 0.0, -80.0)
   first.pointer_down()
   remove_room(second)
   saved = kept_design(second) else panic("a change is saved at once")
-  first.point_at(css(".easel svg"), 50.0, 0.0)
+  first.point_at(easel, 50.0, 0.0)
   first.pointer_up()
   expect kept_design(first) == saved and first.texts(role(:tab)) == ["Parlor", "Attic"]
 }

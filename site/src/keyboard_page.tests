@@ -2,11 +2,9 @@ import test_tabs { css, role, wait }
 import ./examples { Example }
 import ./house { Place }
 import ./piece { Pose }
-import ./visitor { counter, kept_design, open_stopped, tab_to }
+import ./visitor { cat, counter, kept_design, open_stopped, tab_to }
 
 with test_tabs
-
-const cat = role(:button, "Cat")
 
 test "the bookcase's size can be reached with the keyboard" {
   tab = open_stopped()

@@ -4,7 +4,7 @@ import ./picture { Instant, Shot, Subject, paint }
 import ./png_reader { pixels_of }
 import ./samples { is_average, small_file, small_house }
 import ./ui/exports { PartSize }
-import ./visitor { open_stopped, press_outside, shows, wait_for_save }
+import ./visitor { dial, open_stopped, press_outside, shows, wait_for_save }
 import ./zip_reader { files_in }
 
 with test_tabs
@@ -113,7 +113,7 @@ test "the keyboard alone can save the last picture at the largest size" {
 test "motion blur is in the numbered pictures, and not on the screen or in a still" {
   set_time_limit(400s)
   tab = open_small_house()
-  tab.press_in(css("[role=slider]"), "right")
+  tab.press_in(dial, "right")
   tab.click("Save")
   tab.click("Motion blur")
   moment = Subject.zoom(Instant { tick: 0, ticks_per_lap: 48, twist: 1.0 })

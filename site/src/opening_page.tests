@@ -5,7 +5,7 @@ import ./examples { Example, three_rooms }
 import ./png_reader { pixels_of }
 import ./samples { bad_files, small_file }
 import ./visitor {
-  counter, kept_design, open_file, open_stopped, route, save_and_reopen, saved_file,
+  counter, dial, kept_design, open_file, open_stopped, route, save_and_reopen, saved_file,
 }
 
 with test_tabs
@@ -20,7 +20,7 @@ test "a saved house opens with all of its design, as one step of Undo" {
   tab.type("Name", name)
   tab.click(role(:tab, "Attic"))
   tab.click("Start the zoom here")
-  for _ in 0..2 { tab.press_in(css("[role=slider]"), "left") }
+  for _ in 0..2 { tab.press_in(dial, "left") }
   tab.type("Lap", "7")
   tab.type("Picture shape", "Tall 9:16")
   tab.type("Frame rate", "30 fps")

@@ -6,13 +6,9 @@ import ./examples { Example, three_rooms }
 import ./house { Place }
 import ./piece { Pose }
 import ./plane { Point }
-import ./visitor { Device, kept_design, open_stopped }
+import ./visitor { Device, cat, easel, frame_showing, kept_design, open_stopped }
 
 with test_tabs
-
-const easel = css(".easel svg")
-const cat = role(:button, "Cat")
-const frame = role(:button, "Frame showing Parlor")
 
 const laptop = Device { width: 1366, height: 650, pointer: :mouse }
 const phone = Device { width: 390, height: 664, pointer: :finger }
@@ -20,6 +16,7 @@ const phone = Device { width: 390, height: 664, pointer: :finger }
 // Selects the Study's frame, and scrolls to the end of its settings.
 fn open_scrolled(device: Device) -> BrowserTab {
   tab = open_stopped(device: device)
+  frame = frame_showing("Parlor")
   tab.click(frame)
   tab.scroll_by(frame, 0.0, 2000.0)
   tab

@@ -1,4 +1,4 @@
-import test_tabs { BrowserTab, css, role, wait }
+import test_tabs { BrowserTab, role, wait }
 import ./examples { three_rooms }
 import ./picture { Instant }
 import ./visitor { counter, open_stopped, shows }

@@ -1,6 +1,6 @@
 import test_tabs { BrowserTab, css, role, wait }
 import ./examples { Example, three_rooms }
-import ./visitor { kept_design, open_stopped, remove_room, route, zoom_shows }
+import ./visitor { cat, kept_design, open_stopped, remove_room, route, zoom_shows }
 
 with test_tabs
 
@@ -12,7 +12,7 @@ fn is_untouched(tab: BrowserTab) -> Bool {
 
 test "a second press on the spot where Done was removes no room" {
   tab = open_stopped()
-  tab.click(role(:button, "Cat"))
+  tab.click(cat)
   tab.hover("Done")
   for _ in 0..2 {
     tab.pointer_down()

@@ -6,8 +6,8 @@ import ./samples {
   attic_frame, parlor_frame, small_attic_frame, study_frame, three_rooms_reversing,
 }
 import ./visitor {
-  counter, kept_design, open_stopped, remove_room, route, save_and_reopen, shows, tab_to,
-  zoom_shows,
+  counter, frame_showing, kept_design, open_stopped, remove_room, route, save_and_reopen, shows,
+  tab_to, zoom_shows,
 }
 
 with test_tabs
@@ -16,7 +16,7 @@ const loop_of_three = "Study → Parlor → Attic → Study"
 
 fn select_frame(tab: BrowserTab, room: Str, showing: Str) {
   tab.click(role(:tab, room))
-  tab.focus(role(:button, "Frame showing {showing}"))
+  tab.focus(frame_showing(showing))
 }
 
 fn press_switch(tab: BrowserTab, room: Str, showing: Str) {
@@ -33,7 +33,7 @@ test "reversing a frame that's off the loop changes its picture, and not the cap
 
   // The switch follows the selection from one frame to the next.
   expect tab.is_checked("Reversed")
-  tab.focus(role(:button, "Frame showing Study"))
+  tab.focus(frame_showing("Study"))
   expect not tab.is_checked("Reversed")
 }
 
@@ -64,7 +64,7 @@ test "a frame stays reversed through other changes, a reload and a file" {
   tab = open_stopped()
   press_switch(tab, "Attic", "Parlor")
   tab.click("Restyle")
-  tab.drag(role(:button, "Frame showing Parlor"), role(:button, "Shelf"))
+  tab.drag(frame_showing("Parlor"), role(:button, "Shelf"))
   tab.click("Show Study")
   design = kept_design(tab) else panic("a change is saved at once")
   frame = design.house.rooms[2].pieces[9]
@@ -92,7 +92,7 @@ test "a frame stays reversed through other changes, a reload and a file" {
 
 test "the keyboard alone can reverse a frame, and each press is one step of Undo" {
   tab = open_stopped()
-  tab_to(tab, role(:button, "Frame showing Parlor"))
+  tab_to(tab, frame_showing("Parlor"))
   tab.press("enter")
   tab_to(tab, role(:switch, "Reversed"))
   (plain, reversed) =

@@ -1,6 +1,8 @@
 import test_tabs { css, role }
 import ./examples { three_rooms }
-import ./visitor { canvas_shows, open_stopped, remove_room, route, shows, zoom_shows }
+import ./visitor {
+  canvas_shows, frame_showing, open_stopped, remove_room, route, shows, zoom_shows,
+}
 
 with test_tabs
 
@@ -21,7 +23,7 @@ test "a new room joins the loop once a frame shows it and one of its own leads b
   tab.click("New room")
   expect tab.texts(role(:tab)) == ["Study", "Parlor", "Attic", "Kitchen"]
   tab.click(role(:tab, "Attic"))
-  tab.click(role(:button, "Frame showing Study"))
+  tab.click(frame_showing("Study"))
   tab.click("Show Kitchen")
 
   // The parlor and the attic still show each other, but that's no way back.

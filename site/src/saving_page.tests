@@ -8,7 +8,8 @@ import ./picture { Instant, Shot, Subject, paint }
 import ./png_reader { pixels_of }
 import ./samples { difference, small_file }
 import ./visitor {
-  Pointer, open_flying, open_stopped, press_outside, saved_file, shows, wait_for_save,
+  Pointer, counter, dial, open_flying, open_stopped, press_outside, saved_file, shows,
+  wait_for_save,
 }
 
 with test_tabs
@@ -18,7 +19,7 @@ test "a moment is saved as a large PNG in the chosen shape" {
   tab = open_stopped()
   tab.type("Moment", "123")
   tab.type("Picture shape", "Tall 9:16")
-  tab.press_in(css("[role=slider]"), "right")
+  tab.press_in(dial, "right")
   tab.click("Save")
   moment = Subject.zoom(Instant { tick: 123, ticks_per_lap: 540, twist: 1.0 })
   expect shows(tab, "This moment", three_rooms(), moment)
@@ -35,7 +36,7 @@ test "each larger still has the size on its button, and is painted from top to b
   (width, height) = each((3840, 2880), (7680, 5760))
   tab = open_stopped()
   tab.type("Moment", "400")
-  tab.press_in(css("[role=slider]"), "left")
+  tab.press_in(dial, "left")
   tab.click("Save")
   tab.click("{width} × {height}")
   file = saved_file(tab, "room-inside-itself.png")
@@ -53,13 +54,13 @@ test "each larger still has the size on its button, and is painted from top to b
 test "the zoom holds its moment while the dialog is open, and Cancel saves nothing" {
   tab = open_flying()
   tab.click("Save")
-  moment = tab.texts(css(".counter"))
+  moment = counter(tab)
   wait(1s)
-  expect tab.texts(css(".counter")) == moment
+  expect counter(tab) == moment
   tab.click("1920 × 1440")
   tab.click("Cancel")
   wait(1s)
-  expect tab.downloads().is_empty() and tab.texts(css(".counter")) != moment
+  expect tab.downloads().is_empty() and counter(tab) != moment
 }
 
 // Save has a row of sizes for each thing that it paints, and this tries every row.
@@ -114,7 +115,7 @@ test "a lap is saved as a GIF that has each of its frames once, in order" {
   tab.type("Lap", "2")
   tab.type("Frame rate", each("24 fps", "60 fps"))
   tab.type("Picture shape", "Wide 16:9")
-  tab.press_in(css("[role=slider]"), "right")
+  tab.press_in(dial, "right")
   gif = make_gif(tab, 320, 180)
   expect gif.frames.map(frame => frame.hundredths) == [4; 50]
 
@@ -133,7 +134,7 @@ test "each larger GIF shows what the screen does, a second into the lap" {
   tab = open_stopped()
   tab.type("Lap", "3")
   tab.type("Picture shape", "Tall 9:16")
-  tab.press_in(css("[role=slider]"), "left")
+  tab.press_in(dial, "left")
   tab.type("Moment", "60")
   instant = Instant { tick: 60, ticks_per_lap: 180, twist: -1.0 }
   expect shows(tab, "The endless zoom", three_rooms(), :zoom(instant))

@@ -1,5 +1,5 @@
-import test_tabs { BrowserTab, css, role, wait }
-import ./visitor { canvas_size, open_flying, open_stopped }
+import test_tabs { BrowserTab, role, wait }
+import ./visitor { canvas_size, dial, open_flying, open_stopped }
 
 with test_tabs
 
@@ -20,7 +20,7 @@ test "a paused picture has all of a sharp screen's pixels" {
   expect has_every_pixel(tab, zoom, 3) and has_every_pixel(tab, role(:img, "The open room"), 3)
 
   // The picture moves as it follows the dial, and then it's sharp again.
-  tab.press_in(css("[role=slider]"), "right")
+  tab.press_in(dial, "right")
   wait(1s)
   expect has_every_pixel(tab, zoom, 3)
 }

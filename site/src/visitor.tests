@@ -5,10 +5,16 @@ import ./design { Design }
 import ./house { House }
 import ./picture { Instant, Shot, Subject, paint }
 
+const page = css("html")
+pub const dial = css("[role=slider]")
+pub const easel = css(".easel svg")
+pub const cat = role(:button, "Cat")
+
+// The open room's frame that shows this room.
+pub fn frame_showing(room: Str) -> Text { role(:button, "Frame showing {room}") }
+
 // A mouse or a finger. Its points are the window's, as a hand's are, however the page is scrolled.
 pub type Pointer = mouse | finger
-
-const page = css("html")
 
 // A test can press only on what isn't behind a dialog, so `layer` has to be any dialog that's open.
 pub fn Pointer.press(self, tab: BrowserTab, at: (F64, F64), layer: Str = page) {
