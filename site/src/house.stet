@@ -71,7 +71,10 @@ pub fn House.start_in(edit self, room: Int) {
   @start = room
 }
 
-pub fn House.rename(edit self, room: Int, name: Str) { @rooms[room].name = naming.fitted(name) }
+// A name that's too long is cut. If it ends in `spared`, the cut comes before that.
+pub fn House.rename(edit self, room: Int, name: Str, spared: Str = "") {
+  @rooms[room].name = naming.fitted(name, spared: spared)
+}
 
 pub fn House.redecorate(edit self, room: Int, theme: Theme) { @rooms[room].theme = theme }
 

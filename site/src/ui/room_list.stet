@@ -5,7 +5,6 @@ import widgets/tabs
 import widgets/toasts
 import ../art/backdrop { wall_color }
 import ../house { Theme, max_rooms }
-import ../naming
 import ./consent
 import ./painter { Picture }
 import ./studio
@@ -103,18 +102,19 @@ view NameField() {
     }
   }
 
+  // A key or a paste is one edit, and begins with beforeinput. A composed word is one edit too, but
+  // sends beforeinput for each of its keys. So for a word the rest is noted once, as composing
+  // starts, and no part of the word itself can be taken for it.
   <label class="setting">
     <span>"Name"</span>
     <input
       id="room-name"
       value={studio.room.name}
-      on.compositionstart={note_rest()}
       on.beforeinput={
         if browser.event_of(event.handle)?.as<InputEvent>()?.is_composing == false { note_rest() }
       }
-      on.input={studio.adjust(
-        it => it.house.rename(studio.open_room, naming.fitted(value, spared: @rest))
-      )}
+      on.compositionstart={note_rest()}
+      on.input={studio.adjust(it => it.house.rename(studio.open_room, value, spared: @rest))}
       on.change={studio.settle()}
     />
   </label>
