@@ -157,7 +157,7 @@ So is that a piece's size and position stay within the limits that are worked ou
 (piece.stet). That those limits keep its corners inside the room is only tested.
 
 **A room is removed only after you agree.** The compiler checks that the page can remove a room only
-with a consent (app.stet, ui/studio.stet), and it's proved that one is given only after a yes
+with a consent (app.stet, ui/room_list.stet), and it's proved that one is given only after a yes
 (ui/consent.stet). That the question names the room that then goes is only tested. Undo, Redo and
 "Start from" replace the whole house, and are no part of that proof.
 

@@ -6,15 +6,15 @@ import widgets/toasts { ToastList }
 import widgets/tooltips { Tooltips }
 import ./house { House }
 import ./ui/exports { FullSize, PartSize }
+import ./ui/room_list
 import ./ui/stage { Stage }
-import ./ui/studio
 import ./ui/toolbar { Toolbar }
 import ./ui/workshop { Workshop }
 
 with PartSize = FullSize {}
 
 // Nothing on the page removes a room but the function that needs her consent.
-claim never uses House.remove_room except [studio.remove_room]
+claim never uses House.remove_room except [room_list.remove_as_agreed]
 
 const config = site.Config { base: "./", wasm: ["site/src/darkroom"] }
 

@@ -2,10 +2,9 @@
 import browser
 import icons { Icon }
 import widgets/tabs
-import widgets/toasts
 import ../art/backdrop { wall_color }
 import ../house { Theme, max_rooms }
-import ./consent
+import ./consent { Consent }
 import ./painter { Picture }
 import ./studio
 import ./tool { Tool }
@@ -15,24 +14,16 @@ fn add_room() {
   studio.open(studio.house.rooms.size - 1)
 }
 
-action remove_room() {
+action ask_to_remove() {
   skip if running
 
-  (position, rooms) = (studio.open_room, copy studio.house.rooms)
-  agreed = await consent.ask(position, rooms[position].title()) else return
+  if await consent.ask(studio.open_room) is some(agreed) { remove_as_agreed(agreed) }
+}
 
-  // Another tab may have changed that room meanwhile, or moved another into its place.
-  if studio.house.rooms.size != rooms.size or studio.house.rooms[position] != rooms[position] {
-    toasts.show(
-      "The rooms changed while you were deciding, so none was removed.",
-      kind: :warning,
-      duration: 10s,
-    )
-
-    return
-  }
-
-  studio.remove_room(agreed)
+// app.stet claims that nothing else removes a room.
+pub fn remove_as_agreed(agreed: Consent) {
+  studio.select(none)
+  studio.change(it => it.house.remove_room(agreed.room))
 }
 
 pub view RoomTabs() {
@@ -78,7 +69,7 @@ pub view RoomSettings() {
         label="Remove room"
         icon={icons.trash_2}
         disabled={studio.house.rooms.size == 1}
-        on.click={remove_room()}
+        on.click={ask_to_remove()}
       />
     </header>
     <NameField/>

@@ -7,7 +7,6 @@ import ../examples { Example, is_example }
 import ../flight { Flight }
 import ../house { Place }
 import ../kept
-import ./consent { Consent }
 
 // Earlier versions of the page saved here. It stands in until the first change.
 live legacy = storage.slot("design", Example.three_rooms.design(), from_text: kept.read)
@@ -98,11 +97,6 @@ pub fn step_back() {
 pub fn step_forward() {
   select(none)
   update(it => @history.redo(edit it))
-}
-
-pub fn remove_room(agreed: Consent) {
-  select(none)
-  change(it => it.house.remove_room(agreed.room))
 }
 
 // Only one design is kept, so this asks before it replaces someone's own work.
