@@ -1,7 +1,7 @@
 // Everything that someone makes on the page: a house, and the way that it's filmed.
 import json { Json }
 import ./house { House }
-import ./picture { Shot, Subject }
+import ./picture { Instant, Shot, Subject }
 
 pub const max_twist = 3
 
@@ -39,6 +39,11 @@ pub data Design {
 pub Design is Json
 
 pub fn Design.ticks_per_lap(self) -> Int { @seconds * @rate }
+
+// The zoom at one tick, with this design's twist. A GIF's lap has its own number of ticks.
+pub fn Design.moment(self, tick: Int, ticks_per_lap: Int) -> Subject {
+  :zoom(Instant { tick, ticks_per_lap, twist: F64(@twist) })
+}
 
 pub fn Design.shot(self, subject: Subject, longer_side: Int) -> Shot {
   (width, height) = @format.pixels(longer_side)

@@ -2,7 +2,7 @@
 import ./design { Design }
 import ./gif/encoding { frames_per_second }
 import ./gif/palette { Palette }
-import ./picture { Instant, paint }
+import ./picture { paint }
 
 // The colors are chosen from this many small frames, spread over the lap.
 const samples = 12
@@ -11,8 +11,7 @@ const sample_size = 240
 pub fn frame_count(design: Design) -> Int { design.seconds * frames_per_second }
 
 fn pixels(design: Design, size: Int, tick: Int) -> List<u8> {
-  instant = Instant { tick, ticks_per_lap: frame_count(design), twist: F64(design.twist) }
-  shot = design.shot(:zoom(instant), size)
+  shot = design.shot(design.moment(tick, frame_count(design)), size)
   paint(design.house, shot, 0, shot.height)
 }
 

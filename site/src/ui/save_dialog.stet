@@ -2,7 +2,6 @@
 import widgets/dialog
 import ../captions
 import ../numbered
-import ../picture { Instant, Subject }
 import ./painter { Picture }
 import ./playback
 import ./saver { Headway, saver }
@@ -55,11 +54,7 @@ pub view SaveDialog(on.close) {
 }
 
 view ThisMoment(saving: saver) {
-  live moment: Subject = :zoom(Instant {
-    tick: playback.tick,
-    ticks_per_lap: playback.ticks_per_lap,
-    twist: F64(studio.current.twist),
-  })
+  live moment = studio.current.moment(playback.tick, playback.ticks_per_lap)
 
   <div
     class="preview"
