@@ -98,7 +98,6 @@ fn Sight.mirrored(self) -> Sight {
 
 // Returns none if no frames lead back to the starting room.
 pub fn Flight.through(house: House) -> Flight? {
-  claim if result is some(flight) { loops.leads_back(house, house.start, flight.frames) }
   claim if result is some(flight) { flight.is_loop_of(house) }
   claim if result is none {
     every frames: List<Place> { not loops.leads_back(house, house.start, frames) }
@@ -114,32 +113,34 @@ pub fn Flight.through(house: House) -> Flight? {
 
   frames = try loops.find_loop(house)
   proof loops.frames_link_up(house, house.start, frames)
-  var round = Similarity {}, turn = 0, is_reversed = false, gates = List<Gate>()
+  var round = Similarity {}, turn = 0, gates = List<Gate>()
+  var has_odd_reversals = false
   for done, place in frames {
-    invariant is_reversed == ends_reversed(house, frames[..done])
+    invariant has_odd_reversals == ends_reversed(house, frames[..done])
     invariant turn_seen(house, frames) == {
       inside = turn_seen(house, frames[done..])
-      turn + if is_reversed { -inside } else { inside }
+      turn + if has_odd_reversals { -inside } else { inside }
     }
 
     frame = house.rooms[place.room].pieces[place.piece]
     shows = frame.shows else panic("a loop has no empty frame")
     placement = frame.placement()
-    round = round.after(if is_reversed { placement.mirrored() } else { placement })
-    turn += if is_reversed { -frame.pose.turn } else { frame.pose.turn }
-    if frame.is_reversed { is_reversed = not is_reversed }
+    round = round.after(if has_odd_reversals { placement.mirrored() } else { placement })
+    turn += if has_odd_reversals { -frame.pose.turn } else { frame.pose.turn }
+    if frame.is_reversed { has_odd_reversals = not has_odd_reversals }
     gates.push(Gate { shows, inward: placement.inverse(), is_reversed: frame.is_reversed })
   }
 
   // A second round is the first one's mirror image, and so takes back its turn.
   proof turns_add_up(house, frames, frames)
-  lap = if is_reversed { round.after(round.mirrored()) } else { round }
+  goes_twice = has_odd_reversals
+  lap = if goes_twice { round.after(round.mirrored()) } else { round }
   Flight {
     frames,
     shrink: 1.0 / lap.factor.length(),
-    turn: if is_reversed { 0 } else { turn },
+    turn: if goes_twice { 0 } else { turn },
     vanishing_point: lap.fixed_point(),
-    goes_twice: is_reversed,
+    goes_twice,
     start: house.start,
     gates,
     round_factor: round.factor,

@@ -128,7 +128,7 @@ fn plain_color(house: House, drawings: [Drawing], room: Int, point: Point, pixel
     var seen = shape.color_at(point)
     if shape.opening is some(opening) {
       var inner = opening.inward.apply(point)
-      if opening.is_mirror { inner.x = -inner.x }
+      if opening.swaps_sides { inner.x = -inner.x }
       seen =
         plain_color(house, drawings, opening.room, inner, pixel * opening.inward.factor.length())
     }

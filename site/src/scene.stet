@@ -49,7 +49,7 @@ fn Ray.through(self, opening: Opening) -> Ray {
   point = opening.inward.apply(@point)
   Ray {
     room: opening.room,
-    point: if opening.is_mirror { point.mirrored() } else { point },
+    point: if opening.swaps_sides { point.mirrored() } else { point },
     pixel: @pixel * opening.inward.factor.length(),
   }
 }

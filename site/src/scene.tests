@@ -11,11 +11,11 @@ const blue = hex(0x0000ff)
 const green = hex(0x00ff00)
 
 // It's red on the left and blue on the right, and shows itself at half size. From afar it's green.
-fn nested_room(is_mirror: Bool = false) -> Drawing {
+fn nested_room(swaps_sides: Bool = false) -> Drawing {
   var room = Drawing(), picture = Drawing()
   room.fill(box(-999, -999, 0, 999), red)
   room.fill(box(0, -999, 999, 999), blue)
-  picture.open(box(-400, -300, 400, 300), Opening { room: 0, is_mirror })
+  picture.open(box(-400, -300, 400, 300), Opening { room: 0, swaps_sides })
   room.add(picture, Similarity { factor: Point(0.5, 0) })
   room
 }
@@ -63,11 +63,11 @@ test "a room that's no smaller than a pixel is painted, and its picture is enter
 }
 
 test "a pixel on a picture's edge is half inside and half outside" {
-  expect color_across(nested_room(is_mirror: true), 200.0, 1.0) == red.toward(blue, 0.5)
+  expect color_across(nested_room(swaps_sides: true), 200.0, 1.0) == red.toward(blue, 0.5)
 }
 
 test "each mirror swaps left and right" {
-  room = nested_room(is_mirror: true)
+  room = nested_room(swaps_sides: true)
   expect [300.0, 150.0, 75.0].map(x => color_across(room, x, 1.0)) == [blue, red, blue]
 }
 

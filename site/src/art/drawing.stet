@@ -6,9 +6,9 @@ import ./figure { Figure }
 // Keeps a shape to one side of another figure's edge.
 pub type Trim = whole | inside(Figure) | outside(Figure)
 
-// The room that's seen through a shape. `inward` maps a point into it, before any mirror flips it.
-// A reversed frame counts as a mirror.
-pub data Opening { room: Int, is_mirror: Bool = false, inward: Similarity = Similarity {} }
+// The room that's seen through a shape. `inward` maps a point into it, before any swap of left and
+// right.
+pub data Opening { room: Int, swaps_sides: Bool = false, inward: Similarity = Similarity {} }
 
 pub type Shape {
   pub readonly figure: Figure,

@@ -28,7 +28,7 @@ pub fn frame(edit art: Drawing, style: Style, shows: Int?, is_reversed: Bool) {
   if style == 0 { carve(edit art, finish) }
 
   if shows is some(room) {
-    art.open(border(0), Opening { room, is_mirror: is_reversed })
+    art.open(border(0), Opening { room, swaps_sides: is_reversed })
   } else {
     art.fill(border(0), hex(0xd8c8a8), to: hex(0xeee2c8))
   }
@@ -66,7 +66,7 @@ pub fn mirror(edit art: Drawing, style: Style, room: Int) {
 
   art.fill(disc(0, 0, 308), finish.lighter(0.4), to: finish.darker(0.1))
   art.fill(disc(0, 0, 290), finish.darker(0.5), to: finish.darker(0.2))
-  art.open(glass, Opening { room, is_mirror: true })
+  art.open(glass, Opening { room, swaps_sides: true })
   art.fill(glass, hex(0xe4f6ff), to: hex(0x8fb4d8), opacity: 0.22)
   art.fill(leaf(Point(-300, 90), Point(90, -300), 70), light, opacity: 0.22, trim: :inside(glass))
   art.fill(line(Point(-300, 180), Point(180, -300), 14), light, opacity: 0.2, trim: :inside(glass))
