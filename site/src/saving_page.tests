@@ -8,8 +8,8 @@ import ./picture { Instant, Shot, Subject, paint }
 import ./png_reader { pixels_of }
 import ./samples { difference, small_file }
 import ./visitor {
-  Pointer, counter, dial, open_flying, open_stopped, press_outside, saved_file, shows,
-  wait_for_save,
+  Pointer, counter, dial, frame_showing, route, open_flying, open_stopped, press_outside,
+  saved_file, shows, wait_for_save,
 }
 
 with test_tabs
@@ -200,4 +200,20 @@ test "Save keeps what's in it while it's open, and starts afresh the next time" 
   tab.click("Close")
   tab.click("Save")
   expect tab.value("From picture") == "1" and not tab.is_visible("Saved room-inside-itself.json.")
+}
+
+test "README.md's first loop goes as it says" {
+  set_time_limit(180s)
+  tab = open_flying()
+  tab.click(frame_showing("Parlor"))
+  tab.click("Show Study")
+  expect route(tab) == ["Study → Study", "Each lap shrinks 2.5× and doesn't turn."]
+
+  // The 1 on the dial's right is at (28, -31).
+  tab.point_at(dial, 0.0, -25.0)
+  tab.pointer_down()
+  tab.point_at(dial, 28.0, -31.0)
+  tab.pointer_up()
+  expect tab.attribute(dial, "aria-valuetext") == "1 spiral to the right"
+  expect make_gif(tab, 480, 360).frames.size == 9 * 25
 }
