@@ -40,16 +40,16 @@ calculations, that the results are shown and saved, and that painting finishes w
 |-|-|-|
 | **The loop** (loops, flight, picture, house) | The zoom's frames lead back to the starting room, through no room twice, and the camera takes those frames in order and is in no other room. The zoom, or a selected frame, is judged to have no way back only if it has none. A room's painting order has each piece once, with the zoom's frame in front. | The painting keeps to that order, and puts each frame where the camera expects it. Within a room, the camera agrees with a simpler one. |
 | **A seamless lap** (picture, flight) | Frames that are a lap apart are the same, byte for byte, though just because the count starts again. Frames divide the lap equally, to within rounding. | A lap arrives where it began, and the step from its last frame to its first goes as far as any other. |
-| **Nesting** (scene, grid) | Until a room is smaller than a pixel, the pixel enters each picture that it's judged to touch, unless what's in front leaves under 0.1% of it clear. At any depth, it enters none that it's judged to miss. | The measurements behind those judgments are right: a pixel's width, which shapes are near it, how much each covers and where it lands. Its colors add up. |
+| **Nesting** (scene, grid) | Until a room is smaller than a pixel, all shapes that are judged to be near the pixel are found, from front to back. It enters each of their pictures that it touches, unless what's in front leaves under 0.1% of it clear. At any depth, it enters none that it misses. | The painter's measurements, which those proofs take on trust, are right: a pixel's width, which shapes are near it, how much each covers and where it lands. Its colors add up. |
 | **Reversal** (piece, flight) | Only a frame is ever reversed, and a new one isn't. Moving it, restyling it or changing its room leaves the switch alone, and the switch leaves those alone. A lap is counted as twice around just when an odd number are reversed, and its turn is the sum of its frames' turns as you see them. | The pictures are the right way round, on the screen and in every file, and the camera flies that lap. The switch outlasts the removal of a room. |
 | **The spiral** (flight) | The angle that it's built from closes up, and leads outward. | The picture has no seam, and has the right arms. |
 | **The house** (house, piece) | No frame shows a missing room. No name is over one line or 20 characters. A piece keeps to the limits that are worked out for it. | Those limits keep its corners in the room. A name is cut in the right place, in older work too. |
 | **Removing a room** (app, ui/consent) | The page removes one only after a yes. Undo, Redo and "Start from" replace the whole house, and are outside this proof. | The question names the room that goes, whatever another tab does. |
-| **House files** (house_file) | Every design reads back exactly from its file. A file opens only as the design that it spells out, within the page's limits. | A bad file gets its message, and changes nothing. |
+| **House files** (house_file) | Every design reads back exactly from its file. A file opens only as the design that it spells out, within the limits on rooms, names, pieces, twist, lap and rate. | A bad file gets its message, and changes nothing. |
 | **ZIPs** (parts, zip) | Each picture that's added gets the next number, and goes last in its ZIP or begins the next one, after the house. No ZIP adds up to more than the limit that it was given. Two have the same name only if they have the same picture numbers. | Every frame is painted and saved, in a sound ZIP with the right name. The limit is 500,000,000 bytes. A picture is refused only if no ZIP could hold it. |
 | **Rates and blur** (flight, picture) | The last frame at or before a moment is found. Eight pictures are averaged to within half a level. | The page goes by the rate. The right eight moments are painted, and nothing else is blurred. |
 | **Stopping a save** (numbered) | The check on "From picture" passes just the whole numbers of the lap. | What's saved and said after Cancel or a failure is right, as is the time that's left. A click outside stops nothing. |
-| **The rest** | Nothing else is proved. | Stills, GIFs, the caption, sharpness, editing by pointer and keyboard, Undo and keeping the work all follow the rules below. |
+| **The rest** | None of these is proved. | Stills, GIFs, the caption, sharpness, editing by pointer and keyboard, Undo and keeping the work all follow the rules below. |
 
 The tests compare every pixel of the smallest still, GIF and lap, and samples of the larger ones and
 of the screen. They use small ZIPs, and slow/long_lap.py, which the gate doesn't run, checks

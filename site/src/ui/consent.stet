@@ -35,7 +35,7 @@ pub fn ask(room: Int) -> Consent? {
   Consent { room }
 }
 
-// Another tab may have changed the room, or moved one that's just like it into its place.
+// Another tab may have changed the room, or moved another into its place.
 fn is_same_room(room: Int, before: [Room], now: [Room]) -> Bool {
   now.size == before.size and now[room] == before[room]
 }
