@@ -82,13 +82,15 @@ pub helper saver() {
     began = Clock.monotonic()
 
     // Even a panic, as when a worker runs out of memory, has to end by saying what was saved.
-    await tasks.isolated(() => await exports.zipped_pictures(
-      design,
-      size,
-      first,
-      zip => Files.download(zip),
-      progress => @latest = :pictures(progress, Clock.monotonic() - began),
-    ))
+    await tasks.isolated(
+      () => await exports.zipped_pictures(
+        design,
+        size,
+        first,
+        zip => Files.download(zip),
+        progress => @latest = :pictures(progress, Clock.monotonic() - began),
+      )
+    )
 
     if @latest is :pictures(progress, _) { @notice = captions.saved_pictures(progress) }
   }
