@@ -154,6 +154,8 @@ after some ZIPs were saved.
   is tight, and after several turns it spins more than it advances.
 - A wall of 24 frames needn't play smoothly. It takes some 80 times as long to paint as the first
   example.
+- A Chromium that has only just started may hold no more than 500 MB for the page, and then a lap
+  can fail just after its first full ZIP. "From picture" finishes it. slow/long_lap.py can hit this.
 - On a phone, if Name is scrolled out of sight in the middle of a word, a tap on a room's tab or on
   Undo only accepts the word and scrolls back to it. It takes a second tap, and nothing is lost.
 - After a name has been cut, the browser's own undo does nothing in Name. The page's Undo works.
